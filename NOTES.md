@@ -1,0 +1,24 @@
+# Notes
+
+## Open questions about the spec
+- **What is the determinant when the Jacobian isn't square?** The hand's position has three
+  directions, or two if all the joints' axes are parallel. With as many joints as directions, it's
+  the ordinary determinant. With any other number, we use the product of the Jacobian's singular
+  values. That has no sign, so only the threshold can mark a cell, and a singular pose between
+  corners can be missed. The report warns of this.
+- **Should the hand's orientation count?** The spec names only its position, so a wrist that loses
+  a direction of turning isn't found.
+- **Do a joint's two ends meet if it turns a full circle?** We say no: a joint can't pass its limit,
+  so the cells at -180 and 180 degrees share no face.
+- **Is a "joint offset" a distance or an angle?** A description can give both.
+- **Is the "smallest determinant" the most negative one?** We take it as the smallest magnitude.
+
+## Rules that must always hold
+1. A cell is marked singular if, and only if, the determinant changes sign between two of its
+   corners, or its smallest magnitude at a corner is below the threshold.
+2. I get the same map however many tasks I use, and whatever order their slices finish in.
+3. Every cell inside my joint limits is evaluated exactly once, and no cell reaches outside them.
+4. Two cells are in one region if, and only if, a chain of singular cells that share faces joins
+   them. Touching at an edge or a corner isn't enough.
+5. The smallest determinant that's reported for a region is the smallest at any of its corners.
+6. The picture never shows a part of joint space as clear if it has a singular cell.
