@@ -1,0 +1,3 @@
+# sweep
+
+Finds the poses at which a robot arm's hand loses a direction of motion.

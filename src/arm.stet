@@ -1,0 +1,40 @@
+// An arm's description: a chain of turning joints, in standard Denavit-Hartenberg form.
+import json { Json }
+import ./angles { Angle, max_joints }
+
+// The bound keeps every determinant finite.
+pub type Distance = F64 where it.abs() <= 1e9, "must be from -1e9 to 1e9"
+
+// A joint, and the link that it turns.
+pub data Joint {
+  length: Distance,         // from this joint's axis to the next one's, or to the hand
+  offset: Distance = 0.0,   // along this joint's axis
+  twist: Angle = 0,         // from this joint's axis to the next one's, about the link
+  angle_offset: Angle = 0,  // the link's angle when the joint reads 0
+  min: Angle,
+  max: Angle,
+} where min < max, "min must be below max"
+
+pub Joint is Json
+
+pub type Joints = List<Joint> where 2 <= it.size <= max_joints, "must list 2 to 8 joints"
+
+pub data Arm { joints: Joints }
+
+pub Arm is Json
+
+// A name that's misspelled is refused, since skipping it would describe some other arm.
+pub fn parse(description: [u8]) -> Arm {
+  json.decode_strict<Arm>(description, accepts_non_finite: false)
+}
+
+// Whether all the axes are parallel, so that the hand never leaves one plane. The last twist
+// only turns the hand.
+pub fn Arm.is_planar(self) -> Bool {
+  @joints[..@joints.size - 1].all(joint => joint.twist % 180 == 0)
+}
+
+// How many directions the hand ought to be able to move in.
+pub fn Arm.direction_count(self) -> Int {
+  if @is_planar() { 2 } else { 3 }
+}
