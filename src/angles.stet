@@ -8,3 +8,16 @@ pub type Degrees = Decimal(6)
 // An angle that a user gives. The bound keeps sums of them exact, even as floats.
 pub type Angle = Degrees
   where -1_000_000 <= it <= 1_000_000, "must be from -1000000 to 1000000 degrees"
+
+// An angle in degrees for each joint. The places past an arm's last joint aren't used.
+pub data Configuration { degrees: [F64; max_joints] }
+
+pub Configuration is vector
+
+pub fn Configuration.of<T>(items: [T], degrees_of: fn(T) -> F64) -> Configuration {
+  require items.size <= max_joints
+
+  var degrees = [0.0; max_joints]
+  for joint, item in items { degrees[joint] = degrees_of(item) }
+  Configuration { degrees }
+}
