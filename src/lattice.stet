@@ -1,0 +1,80 @@
+// Numbers the points of a box with several axes, so that a cell or a corner is just one Int. The
+// first axis changes fastest.
+part proofs/lattice
+
+pub type Count = Int where it >= 1
+
+pub type Lattice {
+  pub readonly counts: List<Count>,   // of the places along each axis
+  pub readonly strides: List<Count>,  // what a step along each axis adds, and last, the size
+} where strides.size == counts.size + 1
+  claim @strides[0] == 1
+  claim every axis in 0..@counts.size { @strides[axis + 1] == @strides[axis] * @counts[axis] }
+
+// Returns none if there are too many points to number.
+pub fn Lattice.of(counts: [Count]) -> Lattice? {
+  claim if result is some(lattice) { lattice.counts == counts }
+
+  var strides: List<Count> = [1]
+  for axis, count in counts {
+    invariant strides.size == axis + 1 and strides[0] == 1
+    invariant every done in 0..axis { strides[done + 1] == strides[done] * counts[done] }
+
+    strides.push(try strides[axis].checked_mul(count))
+  }
+
+  Lattice { counts: copy counts, strides }
+}
+
+pub fn Lattice.size(self) -> Count { @strides[@counts.size] }
+
+// How far along an axis a point is.
+pub fn Lattice.place(self, point: Int, axis: Int) -> Int {
+  require point >= 0, 0 <= axis < @counts.size
+
+  claim 0 <= result < @counts[axis]
+
+  point / @strides[axis] % @counts[axis]
+}
+
+// The point that's at `place(axis)` on each axis.
+pub fn Lattice.point_at(self, place: fn(Int) -> Int) -> Int {
+  var point = 0
+  for axis in 0..@counts.size { point += place(axis) * @strides[axis] }
+  point
+}
+
+pub spec fn Lattice.has(self, point: Int) -> Bool { 0 <= point < @strides[@counts.size] }
+
+pub spec fn Lattice.place_of(self, point: Int, axis: Int) -> Int {
+  if 0 <= axis < @counts.size { point / @strides[axis] % @counts[axis] } else { 0 }
+}
+
+// No two numbers stand for the same point.
+pub proof fn numbers_are_unique(lattice: Lattice, a: Int, b: Int) {
+  require lattice.has(a), lattice.has(b)
+  require every axis in 0..lattice.counts.size {
+    lattice.place_of(a, axis) == lattice.place_of(b, axis)
+  }
+
+  claim a == b
+
+  same_remainders(lattice, a, b, lattice.counts.size)
+}
+
+// Every point has a number.
+pub proof fn every_point_is_numbered(lattice: Lattice, places: [Int]) {
+  require places.size == lattice.counts.size
+  require every axis, place in places { 0 <= place < lattice.counts[axis] }
+
+  claim lattice.has(lattice.number_of(places))
+  claim every axis, place in places { lattice.place_of(lattice.number_of(places), axis) == place }
+
+  numbers_first_axes(lattice, places)
+}
+
+pub spec fn Lattice.number_of(self, places: [Int]) -> Int {
+  if places.size == 0 or places.size > @counts.size { return 0 }
+  last = places.size - 1
+  @number_of(places[..last]) + places[last] * @strides[last]
+}

@@ -1,0 +1,63 @@
+part of lattice
+
+proof fn remainder_of_product(n: Int, stride: Int, count: Int) {
+  require n >= 0, stride >= 1, count >= 1
+
+  claim n % (stride * count) == n % stride + n / stride % count * stride
+  claim n / (stride * count) == n / stride / count
+}
+
+proof fn same_remainders(lattice: Lattice, a: Int, b: Int, axes: Int) {
+  require a >= 0, b >= 0, 0 <= axes <= lattice.counts.size
+  require every axis in 0..axes { lattice.place_of(a, axis) == lattice.place_of(b, axis) }
+
+  claim a % lattice.strides[axes] == b % lattice.strides[axes]
+
+  if axes > 0 {
+    same_remainders(lattice, a, b, axes - 1)
+    remainder_of_product(a, lattice.strides[axes - 1], lattice.counts[axes - 1])
+    remainder_of_product(b, lattice.strides[axes - 1], lattice.counts[axes - 1])
+  }
+}
+
+// Adding a multiple of one axis's stride leaves the places on the axes before it alone.
+proof fn earlier_places_stay(lattice: Lattice, point: Int, axis: Int, steps: Int) {
+  require point >= 0, steps >= 0, 0 <= axis <= lattice.counts.size
+
+  claim every earlier in 0..axis {
+    lattice.place_of(point + steps * lattice.strides[axis], earlier)
+      == lattice.place_of(point, earlier)
+  }
+
+  if axis > 0 {
+    stride = lattice.strides[axis - 1]
+    count = lattice.counts[axis - 1]
+    prove steps * lattice.strides[axis] == steps * count * stride
+    earlier_places_stay(lattice, point, axis - 1, steps * count)
+    add_multiple(point, steps * count, stride)
+    add_multiple(point / stride, steps, count)
+  }
+}
+
+proof fn add_multiple(n: Int, times: Int, divisor: Int) {
+  require n >= 0, times >= 0, divisor >= 1
+
+  claim (n + times * divisor) / divisor == n / divisor + times
+  claim (n + times * divisor) % divisor == n % divisor
+}
+
+proof fn numbers_first_axes(lattice: Lattice, places: [Int]) {
+  require places.size <= lattice.counts.size
+  require every axis, place in places { 0 <= place < lattice.counts[axis] }
+
+  claim 0 <= lattice.number_of(places) < lattice.strides[places.size]
+  claim every axis, place in places { lattice.place_of(lattice.number_of(places), axis) == place }
+
+  if places.size > 0 {
+    last = places.size - 1
+    before = lattice.number_of(places[..last])
+    numbers_first_axes(lattice, places[..last])
+    earlier_places_stay(lattice, before, last, places[last])
+    add_multiple(before, places[last], lattice.strides[last])
+  }
+}
