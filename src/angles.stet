@@ -14,10 +14,23 @@ pub data Configuration { degrees: [F64; max_joints] }
 
 pub Configuration is vector
 
-pub fn Configuration.of<T>(items: [T], degrees_of: fn(T) -> F64) -> Configuration {
-  require items.size <= max_joints
+pub fn Configuration.filled_by(joint_count: Int, degrees_at: fn(Int) -> F64) -> Configuration {
+  require joint_count <= max_joints
 
   var degrees = [0.0; max_joints]
-  for joint, item in items { degrees[joint] = degrees_of(item) }
+  for joint in 0..joint_count { degrees[joint] = degrees_at(joint) }
   Configuration { degrees }
+}
+
+pub fn Configuration.of<T>(items: [T], degrees_of: fn(T) -> F64) -> Configuration {
+  Configuration.filled_by(items.size, joint => degrees_of(items[joint]))
+}
+
+// Multiplies joint by joint.
+pub fn Configuration.times(self, other: Configuration) -> Configuration {
+  Configuration.filled_by(max_joints, joint => @degrees[joint] * other.degrees[joint])
+}
+
+pub fn Configuration.at_most(self, limit: Configuration) -> Configuration {
+  Configuration.filled_by(max_joints, joint => min(@degrees[joint], limit.degrees[joint]))
 }

@@ -1,0 +1,109 @@
+// Splits joint space into cells. Cells and their corners are known by their numbers in a Lattice.
+import ./angles { Angle, Configuration, Degrees, max_joints }
+import ./arm { Arm }
+import ./lattice { Count, Lattice }
+
+pub type Step = Angle where it > 0
+
+// One joint's range. Its cells start at `min`, and the last is cut short at `max` if it has to be.
+pub data Axis { min: Angle, max: Angle, step: Step } where min < max
+
+pub fn Axis.cell_count(self) -> Count { (@max - @min).units.ceil_div(@step.units) }
+
+// Cell n runs from edge n to edge n + 1.
+pub fn Axis.edge(self, n: Int) -> Degrees {
+  require 0 <= n <= @cell_count()
+
+  claim @min <= result <= @max
+
+  if n == @cell_count() { @max } else { @min + @step * n }
+}
+
+// The cells run from limit to limit. None is empty, and only the last may be less than a step.
+pub proof fn cells_fill_the_range(axis: Axis, n: Int) {
+  require 0 <= n < axis.cell_count()
+
+  claim axis.edge(0) == axis.min and axis.edge(axis.cell_count()) == axis.max
+  claim 0 < axis.edge(n + 1) - axis.edge(n) <= axis.step
+  claim n == axis.cell_count() - 1 or axis.edge(n + 1) - axis.edge(n) == axis.step
+}
+
+// No angle within the limits is left out, and none is in two cells.
+pub proof fn each_angle_is_in_one_cell(axis: Axis, angle: Angle) {
+  require axis.min <= angle < axis.max
+
+  claim 0 <= (angle - axis.min).units / axis.step.units < axis.cell_count()
+  claim every n in 0..axis.cell_count() {
+    (axis.edge(n) <= angle < axis.edge(n + 1)) == (n == (angle - axis.min).units / axis.step.units)
+  }
+}
+
+pub type Grid {
+  pub readonly axes: List<Axis>,
+  pub readonly cells: Lattice,
+  pub readonly corners: Lattice,
+
+  // These count in a Degrees' own units, which floats hold exactly, so stepping never drifts.
+  lowest: Configuration,
+  highest: Configuration,
+  step: Configuration,
+} where axes.size <= max_joints, cells.counts.size == axes.size, corners.counts.size == axes.size
+  claim every joint, axis in @axes { @cells.counts[joint] == axis.cell_count() }
+  claim every joint, axis in @axes { @corners.counts[joint] == axis.cell_count() + 1 }
+
+const units_per_degree = F64(Degrees(1).units)
+
+// Returns none if there are too many corners to number.
+pub fn Grid.of(arm: Arm, steps: [Step]) -> Grid? {
+  require steps.size == arm.joints.size
+
+  claim if result is some(grid) {
+    grid.axes.size == arm.joints.size and every i, joint in arm.joints {
+      grid.axes[i].min == joint.min
+        and grid.axes[i].max == joint.max
+        and grid.axes[i].step == steps[i]
+    }
+  }
+
+  axes = List.filled_by(steps.size, i => {
+    Axis { min: arm.joints[i].min, max: arm.joints[i].max, step: steps[i] }
+  })
+
+  Grid {
+    axes,
+    cells: try Lattice.of(axes.map(axis => axis.cell_count())),
+    corners: try Lattice.of(axes.map(axis => Count(axis.cell_count() + 1))),
+    lowest: Configuration.of(axes, axis => F64(axis.min.units)),
+    highest: Configuration.of(axes, axis => F64(axis.max.units)),
+    step: Configuration.of(axes, axis => F64(axis.step.units)),
+  }
+}
+
+// The angles at which a cell begins and ends on one joint.
+pub fn Grid.span(self, cell: Int, joint: Int) -> (Degrees, Degrees) {
+  require cell >= 0, 0 <= joint < @axes.size
+
+  claim @axes[joint].min <= result.0 < result.1 <= @axes[joint].max
+
+  place = @cells.place(cell, joint)
+  (@axes[joint].edge(place), @axes[joint].edge(place + 1))
+}
+
+// The corner of a cell at which every angle is lowest.
+pub fn Grid.first_corner(self, cell: Int) -> Int {
+  @corners.point_at(joint => @cells.place(cell, joint))
+}
+
+// What to add to a cell's first corner to get each of its corners, in ascending order.
+pub fn Grid.corner_offsets(self) -> List<Int> {
+  List.filled_by(1 << @axes.size, bits => @corners.point_at(joint => (bits >> joint) & 1))
+}
+
+pub fn Grid.corner_angle(self, corner: Int, joint: Int) -> Degrees {
+  @axes[joint].edge(@corners.place(corner, joint))
+}
+
+pub fn Grid.pose_at(self, corner: Int) -> Configuration {
+  places = Configuration.filled_by(@axes.size, joint => F64(@corners.place(corner, joint)))
+  (@lowest + @step * places).at_most(@highest) / units_per_degree
+}
