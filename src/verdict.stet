@@ -1,0 +1,57 @@
+// The rule for whether a cell is singular.
+
+// It's above 0 so that a corner at which the determinant is exactly 0 always marks its cell.
+pub type Threshold = F64 where it > 0.0 and it.is_finite(), "must be above 0"
+
+pub type Determinant = F64 where it.is_finite()
+
+// Why a cell is singular. If both reasons hold, the change of sign is given.
+pub table Reason  | label: Str {
+  changes_sign    | "changes sign"
+  below_threshold | "below threshold"
+}
+
+// `nearest` is the position of the corner whose determinant has the smallest magnitude.
+pub data Verdict { reason: Reason, nearest: Size, smallest: F64 }
+
+pub spec fn changes_sign(corners: [Determinant]) -> Bool {
+  (any corner in corners { corner < 0.0 }) and (any corner in corners { corner > 0.0 })
+}
+
+pub spec fn is_singular(corners: [Determinant], threshold: Threshold) -> Bool {
+  changes_sign(corners) or any corner in corners { corner.abs() < threshold }
+}
+
+// Judges a cell by the determinants at its corners. Returns none if it isn't singular.
+pub fn judge(corners: [Determinant], threshold: Threshold) -> Verdict? {
+  require corners.size > 0
+
+  claim (result is not none) == is_singular(corners, threshold)
+  claim if result is some(verdict) {
+    (verdict.reason is :changes_sign) == changes_sign(corners)
+      and verdict.nearest < corners.size
+      and verdict.smallest == corners[verdict.nearest].abs()
+      and every corner in corners { verdict.smallest <= corner.abs() }
+  }
+
+  // A cell that's called clear has every corner well to one side of 0.
+  claim if result is none {
+    (every corner in corners { corner >= threshold })
+      or (every corner in corners { corner <= -threshold })
+  }
+
+  var nearest = 0
+  for at, corner in corners {
+    invariant 0 <= nearest < corners.size
+    invariant every seen in 0..at { corners[nearest].abs() <= corners[seen].abs() }
+
+    if corner.abs() < corners[nearest].abs() { nearest = at }
+  }
+
+  smallest = corners[nearest].abs()
+  if corners.any(corner => corner < 0.0) and corners.any(corner => corner > 0.0) {
+    return Verdict { reason: :changes_sign, nearest, smallest }
+  }
+
+  if smallest < threshold { Verdict { reason: :below_threshold, nearest, smallest } } else { none }
+}
