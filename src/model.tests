@@ -1,0 +1,91 @@
+// Small generated arms, and a slow, plain sweep of them to compare the real one with.
+import ./angles { Angle, Configuration }
+import ./arm { Arm, Joint }
+import ./grid { Grid, Step }
+import ./kinematics { Kinematics }
+import ./survey { SingularCell }
+import ./verdict { Threshold }
+
+type Length = Int where 0 <= it <= 3
+type Quarters = Int where -1 <= it <= 2
+type Start = Int where -200 <= it <= 100
+type Width = Int where 1 <= it <= 240
+type WideStep = Int where 50 <= it <= 130
+
+pub data SmallJoint { length: Length, twist: Quarters, min: Start, width: Width, step: WideStep }
+pub type SmallJoints = List<SmallJoint> where 2 <= it.size <= 4
+pub data SmallArm { joints: SmallJoints }
+
+pub const threshold: Threshold = 0.5
+
+pub fn SmallArm.arm(self) -> Arm {
+  Arm {
+    joints: @joints.map(joint => Joint {
+      length: F64(joint.length),
+      twist: Angle(90 * joint.twist),
+      min: Angle(joint.min),
+      max: Angle(joint.min + joint.width),
+    }),
+  }
+}
+
+pub fn SmallArm.grid(self) -> Grid {
+  Grid.of(@arm(), @joints.map(joint => Step(joint.step))) else panic("it's small")
+}
+
+// Every way to choose one item from each list, with the first list's choice changing fastest.
+fn combinations<T: Copy>(lists: [List<T>]) -> List<List<T>> {
+  var found: List<List<T>> = [[]]
+  for list in lists {
+    found = list.flat_map(item => found.map(chosen => chosen + [item]))
+  }
+
+  found
+}
+
+fn SmallJoint.spans(self) -> List<List<Int>> {
+  var spans = List<List<Int>>(), low: Int = @min
+  while low < @min + @width {
+    spans.push([low, min(low + @step, @min + @width)])
+    low += @step
+  }
+
+  spans
+}
+
+// Evaluates each cell by itself, with none of the grid's arithmetic.
+pub fn SmallArm.singular_cells(self) -> List<SingularCell> {
+  kinematics = Kinematics(@arm())
+  every_corner = combinations(@joints.map(joint => {
+    joint.spans().map(span => span[0]) + [joint.min + joint.width]
+  }))
+
+  var cells = List<SingularCell>()
+  for number, spans in combinations(@joints.map(joint => joint.spans())) {
+    corners = combinations(spans)
+    values = corners.map(pose => kinematics.determinant(Configuration.of(pose, at => F64(at))))
+    changes_sign = values.any(a => values.any(b => a < 0.0 < b))
+    nearest = values.find_min_by(value => value.abs()) else panic("a cell has corners")
+    if changes_sign or values.any(value => value.abs() < threshold) {
+      cells.push(SingularCell {
+        number,
+        reason: if changes_sign { :changes_sign } else { :below_threshold },
+        corner: every_corner.find(corners[nearest]) else panic("every corner is listed"),
+        smallest: values[nearest].abs(),
+      })
+    }
+  }
+
+  cells
+}
+
+// An elbow arm with cells of every kind: clear, changing sign, below the threshold and cut short.
+pub fn elbow() -> SmallArm {
+  SmallArm {
+    joints: [
+      SmallJoint { length: 0, twist: 1, min: 0, width: 120, step: 50 },
+      SmallJoint { length: 2, twist: 0, min: -110, width: 240, step: 50 },
+      SmallJoint { length: 1, twist: 0, min: -70, width: 240, step: 50 },
+    ],
+  }
+}
