@@ -1,0 +1,78 @@
+// Merges the slices' findings, which may arrive in any order, into one map.
+import ./slices { Slicing }
+import ./survey { Findings, SingularCell }
+
+// The singular cells of a whole grid. No cell is listed twice, and none is outside the grid.
+pub type SingularMap { pub readonly cell_count: Int, pub readonly cells: List<SingularCell> }
+  claim survey.is_ascending(@cells)
+  claim every cell in @cells { 0 <= cell.number < @cell_count }
+
+pub type Merger { slicing: Slicing, arrived: Map<Int, Findings> }
+  claim every n, findings in @arrived {
+    0 <= n < @slicing.slice_count() and findings.slice == @slicing.slice(n)
+  }
+
+pub fn Merger.new(slicing: Slicing) -> Merger { Merger { slicing, arrived: Map() } }
+
+// Takes the findings for slice n, which mustn't have arrived before.
+pub fn Merger.add(edit self, n: Int, take findings: Findings) {
+  require 0 <= n < @slicing.slice_count(), findings.slice == @slicing.slice(n)
+  require not @arrived.has(n)
+
+  claim @slicing == old @slicing
+  claim @arrived.has(n) and identical(@cells_of(n), (old findings).cells[..])
+  claim every other: Int {
+    other == n
+      or (@arrived.has(other) == (old @arrived).has(other)
+        and identical(@cells_of(other), (old self).cells_of(other)))
+  }
+
+  @arrived.put(n, findings)
+}
+
+spec fn Merger.cells_of(self, n: Int) -> [SingularCell] {
+  if @arrived.get(n) is some(findings) { findings.cells } else { [] }
+}
+
+// The cells of the first `count` slices, in the slices' own order.
+spec fn Merger.in_order(self, count: Int) -> [SingularCell] {
+  if count <= 0 { [] } else { @in_order(count - 1) + @cells_of(count - 1) }
+}
+
+// Returns none if a slice is missing, so part of a map can't pass for the whole.
+pub fn Merger.finish(self) -> SingularMap? {
+  claim (result is not none) == every n in 0..@slicing.slice_count() { @arrived.has(n) }
+  claim if result is some(map) {
+    map.cell_count == @slicing.cell_count
+      and identical(map.cells[..], @in_order(@slicing.slice_count()))
+  }
+
+  var cells = List<SingularCell>()
+  for n in 0..@slicing.slice_count() {
+    invariant every done in 0..n { @arrived.has(done) }
+    invariant identical(cells[..], @in_order(n))
+    invariant survey.is_ascending(cells)
+    invariant every cell in cells {
+      0 <= cell.number < min(n * @slicing.cells_per_slice, @slicing.cell_count)
+    }
+
+    findings = try @arrived.get(n)
+    cells.extend(findings.cells)
+  }
+
+  SingularMap { cell_count: @slicing.cell_count, cells }
+}
+
+// Two mergers that got the same findings give the same map, in whatever order they got them.
+pub proof fn order_of_arrival_is_ignored(a: Merger, b: Merger) {
+  require a.slicing == b.slicing
+  require every n in 0..a.slicing.slice_count() { identical(a.cells_of(n), b.cells_of(n)) }
+
+  claim if a.finish() is some(first) and b.finish() is some(second) {
+    identical(first.cells, second.cells)
+  }
+
+  prove every count in 0..=a.slicing.slice_count() {
+    identical(a.in_order(count), b.in_order(count))
+  }
+}
