@@ -50,6 +50,35 @@ pub spec fn Lattice.place_of(self, point: Int, axis: Int) -> Int {
   if 0 <= axis < @counts.size { point / @strides[axis] % @counts[axis] } else { 0 }
 }
 
+// Whether b is one step beyond a on this axis, and level with it on every other.
+pub spec fn Lattice.is_next(self, a: Int, b: Int, axis: Int) -> Bool {
+  @place_of(b, axis) == @place_of(a, axis) + 1 and every other in 0..@counts.size {
+    other == axis or @place_of(b, other) == @place_of(a, other)
+  }
+}
+
+// The point one step further along an axis. Returns none at the side of the box, and never wraps.
+pub fn Lattice.next(self, point: Int, axis: Int) -> Int? {
+  require 0 <= point < @size(), 0 <= axis < @counts.size
+
+  claim if result is some(next) { @has(next) and @is_next(point, next, axis) }
+  claim every other: Int {
+    if @has(other) and @is_next(point, other, axis) { result == other }
+  }
+
+  if @place(point, axis) + 1 == @counts[axis] { return none }
+
+  proof a_stride_is_one_step(self, point, axis)
+  next = point + @strides[axis]
+  prove every other: Int {
+    if @has(other) and @is_next(point, other, axis) { next == other }
+  } by {
+    numbers_are_unique(self, next, other)
+  }
+
+  next
+}
+
 // No two numbers stand for the same point.
 pub proof fn numbers_are_unique(lattice: Lattice, a: Int, b: Int) {
   require lattice.has(a), lattice.has(b)

@@ -7,6 +7,24 @@ pub type SingularMap { pub readonly cell_count: Int, pub readonly cells: List<Si
   claim survey.is_ascending(@cells)
   claim every cell in @cells { 0 <= cell.number < @cell_count }
 
+pub fn SingularMap.new(cell_count: Int, take cells: List<SingularCell>) -> SingularMap {
+  proved require survey.is_ascending(cells)
+  proved require every cell in cells { 0 <= cell.number < cell_count }
+
+  SingularMap { cell_count, cells }
+}
+
+// A cell's position in `cells`, or none if it isn't singular.
+pub fn SingularMap.find(self, number: Int) -> Size? {
+  claim if result is some(at) { at < @cells.size and @cells[at].number == number }
+  claim every at, cell in @cells {
+    if cell.number == number { result == at }
+  }
+
+  at = @cells.partition_point(cell => cell.number < number)
+  if at < @cells.size and @cells[at].number == number { at } else { none }
+}
+
 pub type Merger { slicing: Slicing, arrived: Map<Int, Findings> }
   claim every n, findings in @arrived {
     0 <= n < @slicing.slice_count() and findings.slice == @slicing.slice(n)
@@ -60,7 +78,7 @@ pub fn Merger.finish(self) -> SingularMap? {
     cells.extend(findings.cells)
   }
 
-  SingularMap { cell_count: @slicing.cell_count, cells }
+  SingularMap(@slicing.cell_count, cells)
 }
 
 // Two mergers that got the same findings give the same map, in whatever order they got them.

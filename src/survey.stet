@@ -2,10 +2,10 @@
 import ./grid { Grid }
 import ./kinematics { Kinematics }
 import ./slices { Slice }
-import ./verdict { Determinant, Reason, Threshold }
+import ./verdict { Determinant, Magnitude, Reason, Threshold }
 
 // `corner` is the one whose determinant has the smallest magnitude, which is `smallest`.
-pub data SingularCell { number: Int, reason: Reason, corner: Int, smallest: F64 }
+pub data SingularCell { number: Int, reason: Reason, corner: Int, smallest: Magnitude }
 
 pub spec fn is_ascending(cells: [SingularCell]) -> Bool {
   every i, a in cells {

@@ -4,6 +4,7 @@
 pub type Threshold = F64 where it > 0.0 and it.is_finite(), "must be above 0"
 
 pub type Determinant = F64 where it.is_finite()
+pub type Magnitude = F64 where it >= 0.0
 
 // Why a cell is singular. If both reasons hold, the change of sign is given.
 pub table Reason  | label: Str {
@@ -12,7 +13,7 @@ pub table Reason  | label: Str {
 }
 
 // `nearest` is the position of the corner whose determinant has the smallest magnitude.
-pub data Verdict { reason: Reason, nearest: Size, smallest: F64 }
+pub data Verdict { reason: Reason, nearest: Size, smallest: Magnitude }
 
 pub spec fn changes_sign(corners: [Determinant]) -> Bool {
   (any corner in corners { corner < 0.0 }) and (any corner in corners { corner > 0.0 })

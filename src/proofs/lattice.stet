@@ -61,3 +61,47 @@ proof fn numbers_first_axes(lattice: Lattice, places: [Int]) {
     add_multiple(before, places[last], lattice.strides[last])
   }
 }
+
+// A step that stays inside the box on one axis carries nothing into the axes after it.
+proof fn nothing_is_carried(lattice: Lattice, point: Int, axis: Int, later: Int) {
+  require point >= 0, 0 <= axis < later <= lattice.counts.size
+  require lattice.place_of(point, axis) + 1 < lattice.counts[axis]
+
+  claim (point + lattice.strides[axis]) / lattice.strides[later] == point / lattice.strides[later]
+
+  stride = lattice.strides[later - 1]
+  count = lattice.counts[later - 1]
+  remainder_of_product(point, stride, count)
+  remainder_of_product(point + lattice.strides[axis], stride, count)
+  if later == axis + 1 {
+    add_multiple(point, 1, stride)
+    add_one(point / stride, count)
+  } else {
+    nothing_is_carried(lattice, point, axis, later - 1)
+  }
+}
+
+proof fn add_one(n: Int, divisor: Int) {
+  require n >= 0, divisor >= 1, n % divisor + 1 < divisor
+
+  claim (n + 1) / divisor == n / divisor and (n + 1) % divisor == n % divisor + 1
+}
+
+proof fn a_stride_is_one_step(lattice: Lattice, point: Int, axis: Int) {
+  require lattice.has(point), 0 <= axis < lattice.counts.size
+  require lattice.place_of(point, axis) + 1 < lattice.counts[axis]
+
+  claim lattice.has(point + lattice.strides[axis])
+  claim lattice.is_next(point, point + lattice.strides[axis], axis)
+
+  stride = lattice.strides[axis]
+  earlier_places_stay(lattice, point, axis, 1)
+  add_multiple(point, 1, stride)
+  add_one(point / stride, lattice.counts[axis])
+  nothing_is_carried(lattice, point, axis, lattice.counts.size)
+  prove every later in axis + 1..lattice.counts.size {
+    lattice.place_of(point + stride, later) == lattice.place_of(point, later)
+  } by {
+    nothing_is_carried(lattice, point, axis, later)
+  }
+}

@@ -1,0 +1,105 @@
+// Groups singular cells into regions, which are connected through the cells' faces.
+import graph { UnionFind }
+import ./lattice { Lattice }
+import ./merge { SingularMap }
+import ./survey { SingularCell }
+
+pub type Region {
+  pub readonly cells: List<SingularCell>,
+  pub readonly nearest: SingularCell,  // the first of the cells that come nearest to singular
+}
+  claim any cell in @cells { identical(cell, @nearest) }
+  claim every cell in @cells { @nearest.smallest <= cell.smallest }
+
+fn Region.new(take cells: List<SingularCell>) -> Region {
+  nearest = cells.min_by(cell => cell.smallest) else panic("a region has a cell")
+  Region { cells, nearest }
+}
+
+// The largest region comes first. Regions of one size, and each one's cells, are in grid order.
+pub fn group(map: SingularMap, grid: Lattice) -> List<Region> {
+  var members = Map<Int, List<SingularCell>>()
+  for at, label in labels(map, grid) { members.get_or_insert(label, []).push(map.cells[at]) }
+
+  var regions = List<Region>()
+  for _, cells in take members { regions.push(Region(cells)) }
+  regions.sort_by(region => -region.cells.size)
+  regions
+}
+
+// Whether cell j of the map is the next one after cell i on some axis, so that they share a face.
+spec fn share_face(map: SingularMap, grid: Lattice, i: Int, j: Int) -> Bool {
+  0 <= i < map.cells.size and 0 <= j < map.cells.size and any axis in 0..grid.counts.size {
+    grid.is_next(map.cells[i].number, map.cells[j].number, axis)
+  }
+}
+
+// Whether no face is shared between a cell in `island` and a cell outside it.
+spec fn is_sealed_off(map: SingularMap, grid: Lattice, island: Set<Int>) -> Bool {
+  every i in 0..map.cells.size {
+    every j in 0..map.cells.size {
+      if share_face(map, grid, i, j) { island.has(i) == island.has(j) }
+    }
+  }
+}
+
+// For each of the map's cells, a number that it has in common with just the rest of its region.
+fn labels(map: SingularMap, grid: Lattice) -> List<Size> {
+  require map.cell_count == grid.size()
+
+  claim result.size == map.cells.size
+  claim every i in 0..result.size {
+    every j in 0..result.size {
+      if share_face(map, grid, i, j) { result[i] == result[j] }
+    }
+  }
+
+  // No region spans a gap: a group of cells that shares no face with the others shares no label.
+  claim every island: Set<Int> {
+    if is_sealed_off(map, grid, island) {
+      every i in 0..result.size {
+        every j in 0..result.size {
+          if result[i] == result[j] { island.has(i) == island.has(j) }
+        }
+      }
+    }
+  }
+
+  var sets = UnionFind.new()
+  for at in 0..map.cells.size {
+    invariant spans_no_gap(sets, map, grid)
+    invariant every done in 0..at { is_joined(sets, map, grid, done, grid.counts.size) }
+
+    for axis in 0..grid.counts.size {
+      invariant spans_no_gap(sets, map, grid)
+      invariant every done in 0..at { is_joined(sets, map, grid, done, grid.counts.size) }
+      invariant is_joined(sets, map, grid, at, axis)
+
+      next = grid.next(map.cells[at].number, axis) else continue
+      neighbor = map.find(next) else continue
+      prove share_face(map, grid, at, neighbor)
+      _ = sets.union(at, neighbor)
+    }
+  }
+
+  sets.labels(map.cells.size)
+}
+
+// Whether cell i is in the same set as its next cell on each of the first `axes` axes.
+spec fn is_joined(sets: UnionFind, map: SingularMap, grid: Lattice, i: Int, axes: Int) -> Bool {
+  0 <= i < map.cells.size and every axis in 0..axes {
+    every j in 0..map.cells.size {
+      if grid.is_next(map.cells[i].number, map.cells[j].number, axis) {
+        sets.smallest_in_set(i) == sets.smallest_in_set(j)
+      }
+    }
+  }
+}
+
+spec fn spans_no_gap(sets: UnionFind, map: SingularMap, grid: Lattice) -> Bool {
+  every island: Set<Int> {
+    if is_sealed_off(map, grid, island) {
+      every i in 0..map.cells.size { island.has(i) == island.has(sets.smallest_in_set(i)) }
+    }
+  }
+}
