@@ -38,3 +38,18 @@ pub fn Arm.is_planar(self) -> Bool {
 pub fn Arm.direction_count(self) -> Int {
   if @is_planar() { 2 } else { 3 }
 }
+
+// Whether the Jacobian is square. If it isn't, the determinant is never negative.
+pub fn Arm.has_signed_determinant(self) -> Bool { @joints.size == @direction_count() }
+
+// A length to the power that a determinant's units have, so that a threshold which is a fraction of
+// it marks the same cells whether the arm is measured in meters or millimeters.
+pub fn Arm.determinant_scale(self) -> F64 {
+  var reach = 0.0
+  for at, joint in @joints {
+    // An offset along the first axis, or one that's parallel to all of them, only lifts the hand.
+    reach += joint.length.hypot(if at == 0 or @is_planar() { 0.0 } else { joint.offset })
+  }
+
+  reach.powi(min(@joints.size, @direction_count()))
+}

@@ -51,3 +51,11 @@ test "an arm is planar if its axes are parallel" {
   expect not with_twists([90, 0]).is_planar()
   expect not with_twists([0, 0.000001, 0]).is_planar()
 }
+
+test "a determinant's scale is the arm's reach, squared or cubed" {
+  base = Joint { length: 0.0, offset: 100.0, twist: 90, min: 0, max: 90 }
+  link = Joint { length: -3.0, offset: 4.0, min: 0, max: 90 }
+  expect Arm { joints: [link, link] }.determinant_scale() == 36.0
+  expect Arm { joints: [base, link] }.determinant_scale() == 25.0
+  expect Arm { joints: [base, link, link] }.determinant_scale() == 1000.0
+}

@@ -1,19 +1,38 @@
-// The command: reads the options and the arm's description, and prints the report.
+// The command: reads the options and the arm's description, sweeps, and prints the report.
 import cli
+import cores
 import io
+import json
 import ./arm
+import ./options { Misuse, Options }
+import ./regions
+import ./report
+import ./sweep
 
-// Finds the poses at which a robot arm's hand loses a direction of motion.
-data Options {
-  arm: cli.File,  // the arm's description, in JSON
+fn run(given: Options) {
+  robot = arm.parse(io.read(given.arm.path()))
+  grid = given.grid_for(robot)
+  threshold = given.threshold_for(robot)
+
+  // This comes first, so that whoever asked for a huge grid sees its size without waiting.
+  io.with_stdout(add => add(report.heading(robot, grid, threshold)))
+
+  task_count = given.tasks else cores.count()
+  map = sweep.run(robot, grid, sweep.Settings { threshold, task_count })
+  found = regions.group(map, grid.cells)
+  io.with_stdout(add => add(report.totals(found)))
 }
 
-Options is cli.Cli { arm as "ARM" }
-
 fn main() -> u8 {
-  options = cli.read<Options>("sweep") catch e { return cli.report(e) }
-  description = io.read(options.arm.path()) catch e { return io.report(2, "sweep: {e}") }
-  robot = arm.parse(description) catch e { return io.report(2, "sweep: {options.arm}: {e}") }
-  Console.print("{robot.joints.size} joints move the hand in {robot.direction_count()} directions")
+  given = cli.read<Options>("sweep") catch e { return cli.report(e) }
+  run(given) catch e {
+    return match e {
+      io.Error(reason) => io.report(2, "sweep: {reason}")
+      json.Error(reason) => io.report(2, "sweep: {given.arm}: {reason}")
+      Misuse(misuse) => io.report(2, "sweep: {misuse.message}")
+      sweep.Interrupted(_) => io.report(1, "sweep: it was interrupted")
+    }
+  }
+
   0
 }

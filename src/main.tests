@@ -5,7 +5,16 @@ const planar: Str = embed "../examples/planar.json"
 const elbow: Str = embed "../examples/elbow.json"
 
 fn with_tool(scene: fn()) {
-  files = [("planar.json", planar), ("elbow.json", elbow), ("bad.json", `{"joints":[]}`)]
+  point = planar.replace("0.4", "0").replace("0.3", "0")
+  flat = elbow.replace(`"twist": 90`, `"twist": 0`)
+  files = [
+    ("planar.json", planar),
+    ("elbow.json", elbow),
+    ("bad.json", `{"joints":[]}`),
+    ("point.json", point[..]),
+    ("flat.json", flat[..]),
+  ]
+
   scenarios.run(main, autostart: false, files: files.map(x => (x.0, x.1.bytes)), scene)
 }
 
@@ -13,16 +22,72 @@ fn refused(message: Str) -> CommandResult {
   CommandResult { exit_code: 2, stderr: "sweep: {message}\n" }
 }
 
-test "the examples are read" with scenarios {
+// The determinant is 0.12 sin(joint 2), which changes sign in the cells from -30 to 30.
+test "a planar arm is singular where its elbow is straight" with scenarios {
+  expected = """
+    Joint   Min  Max  Step  Cells
+        1   -90   90    90      2
+        2  -150  150    60      5
+
+    Sweeping 10 cells with a threshold of 0.00049.
+    Found 2 singular cells in 1 region.
+
+    """
   with_tool(() => {
-    expect run_command("planar.json").stdout == "2 joints move the hand in 2 directions\n"
-    expect run_command("elbow.json").stdout == "3 joints move the hand in 3 directions\n"
+    expect run_command("planar.json --step 90,60") == CommandResult { stdout: expected }
+  })
+}
+
+// At 30 and 150 degrees, the determinant's magnitude is 0.06.
+test "the threshold marks cells in which the sign doesn't change" with scenarios {
+  with_tool(() => {
+    expect run_command("planar.json -s 90,60 -t 0.059").stdout.contains("Found 2 singular cells")
+    expect run_command("planar.json -s 90,60 -t 0.061").stdout.contains("Found 10 singular cells")
+  })
+}
+
+test "a grid that's too coarse may find nothing" with scenarios {
+  with_tool(() => {
+    expect run_command("flat.json -s 360").stdout.contains("Found no singular cells.\n")
+  })
+}
+
+test "the report warns if the determinant has no sign" with scenarios {
+  with_tool(() => {
+    expect run_command("flat.json -s 45").stdout.contains("Warning: 3 joints move the hand in 2")
+    expect not run_command("elbow.json -s 45").stdout.contains("Warning")
   })
 }
 
 test "a description that can't be used is refused" with scenarios {
   with_tool(() => {
-    expect run_command("x") == refused(`"x": no such file or folder`)
-    expect run_command("bad.json") == refused(`bad.json: "joints": must list 2 to 8 joints`)
+    expect run_command("x -s 5") == refused(`"x": no such file or folder`)
+    expect run_command("bad.json -s 5") == refused(`bad.json: "joints": must list 2 to 8 joints`)
+    expect run_command("point.json -s 5")
+      == refused("the arm has no reach to set a threshold by, so give a --threshold")
+  })
+}
+
+test "a step that can't be used is refused" with scenarios {
+  with_tool(() => {
+    for step in ["0", "-5", "x", "5,", "0.0000001", "1000001"] {
+      expect run_command("planar.json --step={step}")
+        == refused("--step takes degrees above 0 and up to 1000000, with at most 6 decimal places")
+    }
+
+    expect run_command("elbow.json -s 5,5")
+      == refused("--step takes one size, or one for each joint")
+    expect run_command("elbow.json -s 0.000001")
+      == refused("that's too many cells to count, so use a larger --step")
+  })
+}
+
+test "a threshold or a number of tasks that's out of range is refused" with scenarios {
+  with_tool(() => {
+    for option in ["--threshold=0", "--threshold=-1", "--threshold=nan", "--tasks=0"] {
+      result = run_command("planar.json -s 5 {option}")
+      expect result.exit_code == 2 and result.stdout == ""
+      expect result.stderr.contains(option.cut('=').0)
+    }
   })
 }

@@ -19,10 +19,10 @@ expect_text() {
 }
 
 echo '{"joints":[{"length":1,"min":0,"max":90},{"length":1,"min":-90,"max":90}]}' > arm.json
-expect_exit 0 "$PROGRAM" arm.json
-expect_text out '2 joints'
+expect_exit 0 "$PROGRAM" arm.json --step 60
+expect_text out 'Found 2 singular cells in 1 region.'
 
-expect_exit 2 "$PROGRAM" missing
+expect_exit 2 "$PROGRAM" missing --step 60
 expect_text err 'no such file or folder'
 
 expect_exit 0 "$PROGRAM" --help

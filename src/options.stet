@@ -1,0 +1,47 @@
+// The command line, and what it means for a given arm.
+import cli
+import ./angles { Degrees }
+import ./arm { Arm }
+import ./grid { Grid, Step }
+import ./verdict { Threshold }
+
+// Finds the poses at which a robot arm's hand loses a direction of motion.
+pub data Options {
+  arm: cli.File,          // the arm's description, in JSON
+  step: Text,             // a cell's size in degrees, or one for each joint, as in 360,2,2
+  threshold: Threshold?,  // mark smaller determinants (default: a thousandth of the arm's scale)
+  tasks: TaskCount?,      // how many tasks sweep at once (default: one for each core)
+}
+
+pub Options is cli.Cli {
+  arm as "ARM"
+  step as "-s --step DEGREES"
+  threshold as "-t --threshold X"
+  tasks as "-j --tasks N"
+}
+
+pub type TaskCount = Int where it >= 1
+
+// An option that doesn't suit the arm.
+pub table Misuse | message: LogLine {
+  bad_step       | "--step takes degrees above 0 and up to 1000000, with at most 6 decimal places"
+  step_count     | "--step takes one size, or one for each joint"
+  too_many_cells | "that's too many cells to count, so use a larger --step"
+  no_reach       | "the arm has no reach to set a threshold by, so give a --threshold"
+}
+
+pub fn Options.grid_for(self, arm: Arm) -> Grid {
+  var steps = List<Step>()
+  for text in @step.split(',') {
+    degrees = Degrees.read(text.trim()) else fail Misuse.bad_step
+    steps.push(Step.of(degrees) else fail Misuse.bad_step)
+  }
+
+  if steps.size == 1 { steps = List.filled(arm.joints.size, steps[0]) }
+  if steps.size != arm.joints.size { fail Misuse.step_count }
+  Grid.of(arm, steps) else fail Misuse.too_many_cells
+}
+
+pub fn Options.threshold_for(self, arm: Arm) -> Threshold {
+  @threshold else Threshold.of(arm.determinant_scale() / 1000.0) else fail Misuse.no_reach
+}
