@@ -4,6 +4,7 @@ import cores
 import io
 import json
 import ./arm
+import ./kinematics { Kinematics }
 import ./options { Misuse, Options }
 import ./regions
 import ./report
@@ -20,7 +21,14 @@ fn run(given: Options) {
   task_count = given.tasks else cores.count()
   map = sweep.run(robot, grid, sweep.Settings { threshold, task_count })
   found = regions.group(map, grid.cells)
-  io.with_stdout(add => add(report.totals(found)))
+  kinematics = Kinematics(robot)
+  io.with_stdout(add => {
+    add(report.totals(found))
+    for at, region in found {
+      add(report.region_summary(kinematics, grid, at + 1, region))
+      if not given.brief { report.list_cells(grid, region, add) }
+    }
+  })
 }
 
 fn main() -> u8 {

@@ -32,6 +32,13 @@ test "a planar arm is singular where its elbow is straight" with scenarios {
     Sweeping 10 cells with a threshold of 0.00049.
     Found 2 singular cells in 1 region.
 
+    Region 1: 2 cells within [-90, 90] [-30, 30]
+      smallest |determinant| 0.06
+      with the joints at (-90, -30)
+      and the hand at (-0.15, -0.659808, 0)
+        [-90,   0] [ -30,   30]  0.06         changes sign
+        [  0,  90] [ -30,   30]  0.06         changes sign
+
     """
   with_tool(() => {
     expect run_command("planar.json --step 90,60") == CommandResult { stdout: expected }
@@ -43,6 +50,27 @@ test "the threshold marks cells in which the sign doesn't change" with scenarios
   with_tool(() => {
     expect run_command("planar.json -s 90,60 -t 0.059").stdout.contains("Found 2 singular cells")
     expect run_command("planar.json -s 90,60 -t 0.061").stdout.contains("Found 10 singular cells")
+  })
+}
+
+test "a cell's angles are listed exactly, and --brief leaves the cells out" with scenarios {
+  with_tool(() => {
+    full = run_command("planar.json -s 180,0.25 -t 1e-9").stdout
+    cells = full.lines().filter(line => line.starts_with("    ["))
+    expect cells.map(line => line.first_bytes(33))
+      == ["    [-90,  90] [  -0.25,    0.00]", "    [-90,  90] [   0.00,    0.25]"]
+    expect run_command("planar.json -s 180,0.25 -t 1e-9 --brief").stdout.lines()
+      == full.lines().filter(line => not cells.has(line))
+  })
+}
+
+// This grid has two slices.
+test "the report is the same for any number of tasks" with scenarios {
+  with_tool(() => {
+    alone = run_command("planar.json -s 1.5,2 --tasks 1")
+    expect alone.stdout.contains("Sweeping 18,000 cells")
+    expect alone.stdout.contains("Found 240 singular cells in 1 region")
+    expect run_command("planar.json -s 1.5,2 --tasks 3") == alone
   })
 }
 

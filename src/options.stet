@@ -11,6 +11,7 @@ pub data Options {
   step: Text,             // a cell's size in degrees, or one for each joint, as in 360,2,2
   threshold: Threshold?,  // mark smaller determinants (default: a thousandth of the arm's scale)
   tasks: TaskCount?,      // how many tasks sweep at once (default: one for each core)
+  brief: Bool,            // describe each region without listing its cells
 }
 
 pub Options is cli.Cli {
@@ -18,6 +19,7 @@ pub Options is cli.Cli {
   step as "-s --step DEGREES"
   threshold as "-t --threshold X"
   tasks as "-j --tasks N"
+  brief as "-b --brief"
 }
 
 pub type TaskCount = Int where it >= 1

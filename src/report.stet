@@ -3,12 +3,16 @@ import printf
 import unicode
 import ./angles { Degrees }
 import ./arm { Arm }
-import ./grid { Grid }
+import ./grid { Axis, Grid }
+import ./kinematics { Kinematics }
 import ./regions { Region }
 import ./verdict { Threshold }
 
 fn degrees(angle: Degrees) -> Text { angle.text().without_trailing_zeros() }
 fn magnitude(value: F64) -> Text { printf.format_double(value, 'g', 6) }
+
+// Rounding hides the noise in a coordinate that should be 0, and adding 0 drops a zero's sign.
+fn distance(value: F64) -> Text { (value.round_to(6) + 0.0).without_exponent() }
 
 // What's about to be swept.
 pub fn heading(arm: Arm, grid: Grid, threshold: Threshold) -> Text {
@@ -35,4 +39,64 @@ pub fn totals(regions: [Region]) -> Text {
 
   cells = regions.sum(region => region.cells.size).with_noun("singular cell", "singular cells")
   "Found {cells} in {regions.size.with_noun("region", "regions")}.\n"
+}
+
+// A region's size and extent, and the pose at which it's nearest to singular.
+pub fn region_summary(arm: Kinematics, grid: Grid, number: Int, region: Region) -> Text {
+  extents = List.filled_by(grid.axes.size, joint => {
+    var (low, high) = grid.span(region.nearest.number, joint)
+    for cell in region.cells {
+      (start, end) = grid.span(cell.number, joint)
+      low = min(low, start)
+      high = max(high, end)
+    }
+
+    "[{degrees(low)}, {degrees(high)}]"
+  })
+
+  corner = region.nearest.corner
+  pose = List.filled_by(grid.axes.size, joint => degrees(grid.corner_angle(corner, joint)))
+  hand = arm.hand(grid.pose_at(corner)).position
+  """
+
+    Region {number}: {region.cells.size.with_noun("cell", "cells")} within {extents.join(" ")}
+      smallest |determinant| {magnitude(region.nearest.smallest)}
+      with the joints at ({pose.join(", ")})
+      and the hand at ({distance(hand.x)}, {distance(hand.y)}, {distance(hand.z)})
+
+    """
+}
+
+// Writes a line for each cell, since there may be too many to hold as one text.
+pub fn list_cells<E>(grid: Grid, region: Region, add: fn([u8]) fails E) {
+  columns = grid.axes.map(axis => AngleColumn(axis))
+  for cell in region.cells {
+    var line = "   "
+    for joint, column in columns {
+      (start, end) = grid.span(cell.number, joint)
+      line.add(" [{column.text(start)}, {column.text(end)}]")
+    }
+
+    line.add("  {magnitude(cell.smallest).pad_end(11)}  {cell.reason.label}\n")
+    add(line)
+  }
+}
+
+// Lines up the edges of one axis, with just enough decimal places to show them all exactly.
+type AngleColumn { unused_suffix: Size, width: Size }
+
+fn AngleColumn.new(axis: Axis) -> AngleColumn {
+  unused_suffix = min(padding(axis.step), min(padding(axis.min), padding(axis.max)))
+  AngleColumn {
+    unused_suffix,
+    width: max(axis.min.text().size, axis.max.text().size) - unused_suffix,
+  }
+}
+
+// How much of an angle's full text is trailing zeros, with the point if nothing else follows it.
+fn padding(angle: Degrees) -> Size { angle.text().size - degrees(angle).size }
+
+fn AngleColumn.text(self, angle: Degrees) -> Text {
+  full = angle.text()
+  full[..full.size - @unused_suffix].pad_start(@width)
 }
