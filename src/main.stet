@@ -6,6 +6,7 @@ import json
 import ./arm
 import ./kinematics { Kinematics }
 import ./options { Misuse, Options }
+import ./picture
 import ./regions
 import ./report
 import ./sweep
@@ -14,6 +15,7 @@ fn run(given: Options) {
   robot = arm.parse(io.read(given.arm.path()))
   grid = given.grid_for(robot)
   threshold = given.threshold_for(robot)
+  view = given.view_for(robot)
 
   // This comes first, so that whoever asked for a huge grid sees its size without waiting.
   io.with_stdout(add => add(report.heading(robot, grid, threshold)))
@@ -28,6 +30,8 @@ fn run(given: Options) {
       add(report.region_summary(kinematics, grid, at + 1, region))
       if not given.brief { report.list_cells(grid, region, add) }
     }
+
+    add(picture.draw(grid, found, view))
   })
 }
 

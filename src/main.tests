@@ -39,6 +39,17 @@ test "a planar arm is singular where its elbow is straight" with scenarios {
         [-90,   0] [ -30,   30]  0.06         changes sign
         [  0,  90] [ -30,   30]  0.06         changes sign
 
+    Joint 2 (up) against joint 1 (across)
+     150 +----------------------------------------------------------------+
+      90 |................................................................|
+      30 |................................................................|
+     -30 |1111111111111111111111111111111111111111111111111111111111111111|
+     -90 |................................................................|
+    -150 |................................................................|
+         +----------------------------------------------------------------+
+         -90                                                             90
+    . clear   1-9 that region   # a later region   * several regions
+
     """
   with_tool(() => {
     expect run_command("planar.json --step 90,60") == CommandResult { stdout: expected }
@@ -116,6 +127,18 @@ test "a threshold or a number of tasks that's out of range is refused" with scen
       result = run_command("planar.json -s 5 {option}")
       expect result.exit_code == 2 and result.stdout == ""
       expect result.stderr.contains(option.cut('=').0)
+    }
+  })
+}
+
+test "the picture is over any two of the arm's joints" with scenarios {
+  with_tool(() => {
+    expect run_command("elbow.json -s 45").stdout.contains("Joint 3 (up) against joint 2 (across)")
+    expect run_command("elbow.json -s 45 --picture 3 1").stdout
+      .contains("Joint 1 (up) against joint 3 (across)")
+    for joints in ["2 2", "0 1", "1 4"] {
+      expect run_command("elbow.json -s 45 --picture {joints}")
+        == refused("--picture takes two different joints of the arm, counted from 1")
     }
   })
 }

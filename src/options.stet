@@ -3,6 +3,7 @@ import cli
 import ./angles { Degrees }
 import ./arm { Arm }
 import ./grid { Grid, Step }
+import ./picture { View }
 import ./verdict { Threshold }
 
 // Finds the poses at which a robot arm's hand loses a direction of motion.
@@ -11,6 +12,7 @@ pub data Options {
   step: Text,             // a cell's size in degrees, or one for each joint, as in 360,2,2
   threshold: Threshold?,  // mark smaller determinants (default: a thousandth of the arm's scale)
   tasks: TaskCount?,      // how many tasks sweep at once (default: one for each core)
+  picture: (Int, Int)?,   // the joints to draw across and up (default: 2 3, or 1 2 for two joints)
   brief: Bool,            // describe each region without listing its cells
 }
 
@@ -19,6 +21,7 @@ pub Options is cli.Cli {
   step as "-s --step DEGREES"
   threshold as "-t --threshold X"
   tasks as "-j --tasks N"
+  picture as "-p --picture ACROSS UP"
   brief as "-b --brief"
 }
 
@@ -30,6 +33,7 @@ pub table Misuse | message: LogLine {
   step_count     | "--step takes one size, or one for each joint"
   too_many_cells | "that's too many cells to count, so use a larger --step"
   no_reach       | "the arm has no reach to set a threshold by, so give a --threshold"
+  bad_view       | "--picture takes two different joints of the arm, counted from 1"
 }
 
 pub fn Options.grid_for(self, arm: Arm) -> Grid {
@@ -46,4 +50,13 @@ pub fn Options.grid_for(self, arm: Arm) -> Grid {
 
 pub fn Options.threshold_for(self, arm: Arm) -> Threshold {
   @threshold else Threshold.of(arm.determinant_scale() / 1000.0) else fail Misuse.no_reach
+}
+
+// Turning the first joint turns the whole arm, which never changes the determinant. So by default
+// the picture leaves it out if it can.
+pub fn Options.view_for(self, arm: Arm) -> View {
+  count = arm.joints.size
+  (across, up) = @picture else if count > 2 { (2, 3) } else { (1, 2) }
+  if across == up or not (1 <= across <= count and 1 <= up <= count) { fail Misuse.bad_view }
+  View { across: across - 1, up: up - 1 }
 }

@@ -8,7 +8,7 @@ import ./kinematics { Kinematics }
 import ./regions { Region }
 import ./verdict { Threshold }
 
-fn degrees(angle: Degrees) -> Text { angle.text().without_trailing_zeros() }
+pub fn degrees(angle: Degrees) -> Text { angle.text().without_trailing_zeros() }
 fn magnitude(value: F64) -> Text { printf.format_double(value, 'g', 6) }
 
 // Rounding hides the noise in a coordinate that should be 0, and adding 0 drops a zero's sign.

@@ -1,0 +1,55 @@
+import ./angles { Angle }
+import ./arm { Arm, Joint }
+import ./grid { Step }
+import ./merge { SingularMap }
+import ./regions
+import ./survey { SingularCell }
+
+// The picture's rows from the top down, for a grid of one-degree cells.
+fn rows_of(counts: [Int], numbers: [Int], view: View) -> List<Text> {
+  arm = Arm { joints: counts.map(count => Joint { length: 1.0, min: 0, max: Angle(count) }) }
+  grid = Grid.of(arm, counts.map(_ => Step(1))) else panic("it's small")
+  cells = numbers.map(number => {
+    SingularCell { number, reason: :changes_sign, corner: 0, smallest: 0.0 }
+  })
+
+  found = regions.group(SingularMap(grid.cells.size(), cells), grid.cells)
+  text = draw(grid, found, view)
+  text.lines().filter_map(line => Text(try line.split('|').get(1)))
+}
+
+const first_two = View { across: 0, up: 1 }
+
+test "the first joint of a view runs across, and the second runs up" {
+  expect rows_of([64, 2], [1], first_two) == [".".repeat(64), ".1" + ".".repeat(62)]
+  expect rows_of([2, 64], [1], View { across: 1, up: 0 }) == ["1" + ".".repeat(63), ".".repeat(64)]
+}
+
+test "a few cells are widened to fill the picture" {
+  expect rows_of([3, 1], [2], first_two) == [".".repeat(42) + "1".repeat(21)]
+}
+
+test "regions that lie behind one another, and those after the ninth, have marks of their own" {
+  expect rows_of([1, 1, 3], [0, 2], first_two) == ["*".repeat(64)]
+  expect rows_of([64, 1], List.filled_by(11, n => 2 * n), first_two)
+    == ["1.2.3.4.5.6.7.8.9.#.#" + ".".repeat(43)]
+}
+
+type Side = Int where 1 <= it <= 500
+
+test "one singular cell always shows, near its place in the picture" (
+  wide: Side,
+  high: Side,
+  deep: Side,
+  pick: Size,
+) {
+  number = pick % (wide * high * deep)
+  rows = rows_of([wide, high, deep], [number], first_two).reversed()
+  expect rows.size <= 24 and rows.all(row => row.size <= 64)
+  expect rows.count(row => row.contains("1")) == 1
+
+  row = rows.find_where(each => each.contains("1")) else panic("it was counted")
+  column = rows[row].find('1') else panic("it was counted")
+  expect (row - number / wide % high * rows.size / high).abs() <= 1
+  expect (column - number % wide * rows[row].size / wide).abs() <= 1
+}
