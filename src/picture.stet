@@ -40,11 +40,40 @@ fn Blocks.holding(self, grid: Grid, cell: Int) -> Int {
 
 fn Blocks.start_text(self, block: Int) -> Text { report.degrees(@axis.edge(block * @cells_each)) }
 
+spec fn is_marked(
+  marks: [List<Mark>],
+  grid: Grid,
+  rows: Blocks,
+  columns: Blocks,
+  cell: Int,
+) -> Bool {
+  row = grid.cells.place_of(cell, rows.joint) / rows.cells_each
+  column = grid.cells.place_of(cell, columns.joint) / columns.cells_each
+  0 <= row < marks.size and 0 <= column < marks[row].size and marks[row][column] is not :clear
+}
+
 // Returns the marks by row, from the lowest up, and then by column.
 fn plot(grid: Grid, regions: [Region], rows: Blocks, columns: Blocks) -> List<List<Mark>> {
+  // No singular cell is in a block that's shown as clear.
+  claim every region in regions {
+    every cell in region.cells { is_marked(result, grid, rows, columns, cell.number) }
+  }
+
   var marks = List.filled(rows.count, List.filled(columns.count, Mark.clear))
   for at, region in regions {
-    for cell in region.cells {
+    invariant every done in regions[..at] {
+      every cell in done.cells { is_marked(marks, grid, rows, columns, cell.number) }
+    }
+
+    for i, cell in region.cells {
+      invariant every done in regions[..at] {
+        every each in done.cells { is_marked(marks, grid, rows, columns, each.number) }
+      }
+
+      invariant every each in region.cells[..i] {
+        is_marked(marks, grid, rows, columns, each.number)
+      }
+
       edit mark = marks[rows.holding(grid, cell.number)][columns.holding(grid, cell.number)]
       mark = mark.with_region(at + 1)
     }
