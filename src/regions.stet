@@ -12,19 +12,77 @@ pub type Region {
   claim every cell in @cells { @nearest.smallest <= cell.smallest }
 
 fn Region.new(take cells: List<SingularCell>) -> Region {
+  claim identical(result.cells, old cells)
+
   nearest = cells.min_by(cell => cell.smallest) else panic("a region has a cell")
   Region { cells, nearest }
 }
 
 // The largest region comes first. Regions of one size, and each one's cells, are in grid order.
 pub fn group(map: SingularMap, grid: Lattice) -> List<Region> {
-  var members = Map<Int, List<SingularCell>>()
-  for at, label in labels(map, grid) { members.get_or_insert(label, []).push(map.cells[at]) }
+  // Each region has just the cells with one label, and every label has its region.
+  claim every region in result {
+    any label in labels(map, grid) { is_labeled(region.cells, map, labels(map, grid), label) }
+  }
 
+  claim every label in labels(map, grid) {
+    any region in result { is_labeled(region.cells, map, labels(map, grid), label) }
+  }
+
+  all_labels = labels(map, grid)
+  var members = Map<Int, List<SingularCell>>()
+  for at, label in all_labels {
+    invariant every seen in all_labels[..at] { members.has(seen) }
+    invariant every key, cells in members {
+      all_labels.has(key) and identical(cells[..], with_label(map, all_labels[..at], key))
+    }
+
+    invariant every key: Int {
+      members.has(key) or with_label(map, all_labels[..at], key).size == 0
+    }
+
+    members.get_or_insert(label, []).push(map.cells[at])
+  }
+
+  keys = members.keys()
   var regions = List<Region>()
-  for _, cells in take members { regions.push(Region(cells)) }
+  for at, key in keys {
+    invariant every other, _ in members { keys[at..].has(other) }
+    invariant every other, cells in members {
+      all_labels.has(other) and is_labeled(cells, map, all_labels, other)
+    }
+
+    invariant every region in regions {
+      any label in all_labels { is_labeled(region.cells, map, all_labels, label) }
+    }
+
+    invariant every label in all_labels {
+      members.has(label)
+        or any region in regions { is_labeled(region.cells, map, all_labels, label) }
+    }
+
+    regions.push(Region(members.swap_remove(key) else panic("each key is removed once")))
+  }
+
   regions.sort_by(region => -region.cells.size)
   regions
+}
+
+spec fn is_labeled(
+  cells: [SingularCell],
+  map: SingularMap,
+  all_labels: [Size],
+  label: Int,
+) -> Bool {
+  identical(cells, with_label(map, all_labels, label))
+}
+
+// The cells of the map that have this label, in order.
+spec fn with_label(map: SingularMap, all_labels: [Size], label: Int) -> [SingularCell] {
+  if all_labels.size == 0 or all_labels.size > map.cells.size { return [] }
+  last = all_labels.size - 1
+  before = with_label(map, all_labels[..last], label)
+  if all_labels[last] == label { before + [map.cells[last]] } else { before }
 }
 
 // Whether cell j of the map is the next one after cell i on some axis, so that they share a face.
