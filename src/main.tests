@@ -1,5 +1,5 @@
 // These tests run the real main on a simulated machine.
-import server/scenarios { CommandResult, run_command }
+import server/scenarios { CommandResult, run_command, start_command }
 
 const planar: Str = embed "../examples/planar.json"
 const elbow: Str = embed "../examples/elbow.json"
@@ -140,5 +140,13 @@ test "the picture is over any two of the arm's joints" with scenarios {
       expect run_command("elbow.json -s 45 --picture {joints}")
         == refused("--picture takes two different joints of the arm, counted from 1")
     }
+  })
+}
+
+test "a reader that goes away ends the tool with 141" with scenarios {
+  with_tool(() => {
+    process = start_command("planar.json -s 30")
+    process.close_output()
+    expect process.wait_for_exit(1m) == 141
   })
 }

@@ -1,0 +1,24 @@
+#!/bin/sh
+# Sweeps 13 million cells on real threads. The report mustn't depend on the number of tasks.
+set -eu
+
+cat > arm.json <<'END'
+{"joints": [
+  {"length": 0, "offset": 0.67, "twist": 90, "min": -160, "max": 160},
+  {"length": 0.43, "min": -45, "max": 110},
+  {"length": 0.35, "min": -135, "max": 135}
+]}
+END
+
+"$PROGRAM" arm.json --step 1 --tasks 1 > alone
+grep -q '^Sweeping 13,392,000 cells' alone
+grep -q '^Found .* in 2 regions' alone
+for tasks in 3 1000; do
+  "$PROGRAM" arm.json --step 1 --tasks "$tasks" > together
+  cmp alone together
+done
+
+# With a threshold that marks every cell, each has to be listed once.
+"$PROGRAM" arm.json --step 3 --threshold 1 | grep '^    \[' | cut -d ']' -f 1-3 > cells
+test "$(wc -l < cells)" -eq $((107 * 52 * 90))
+test "$(sort -u cells | wc -l)" -eq $((107 * 52 * 90))
