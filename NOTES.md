@@ -22,3 +22,19 @@
    them. Touching at an edge or a corner isn't enough.
 5. The smallest determinant that's reported for a region is the smallest at any of its corners.
 6. The picture never shows a part of joint space as clear if it has a singular cell.
+
+## Other rules
+- Cells start at a joint's lower limit, and the last is cut short at its upper one.
+- Angles and steps have at most 6 decimal places, and are within a million degrees of 0. Distances
+  are within 1e9 of 0. Anything else is refused, never rounded.
+- A joint's `min` has to be below its `max`, and a name that the description doesn't have is refused.
+- The threshold has to be above 0, so that a corner whose determinant is exactly 0 marks its cells.
+  An arm with no reach has no default threshold.
+- Determinants are per radian, though angles are given in degrees.
+- A grid whose corners can't be counted in 63 bits is refused. Any other is swept, however long that
+  takes, and its size is printed first.
+- Regions are numbered from the largest. Cells, and regions of one size, are in grid order, in which
+  joint 1 changes fastest. If corners tie for the smallest determinant, the first cell's is reported.
+- A cell that both changes sign and is below the threshold is listed as changing sign.
+- The picture has at most 64 by 24 blocks, and looks through all the other joints. A row's label is
+  the angle at which it starts.
