@@ -16,12 +16,7 @@ pub fn Lattice.of(counts: [Count]) -> Lattice? {
   claim if result is some(lattice) { lattice.counts == counts }
 
   var strides: List<Count> = [1]
-  for axis, count in counts {
-    invariant strides.size == axis + 1 and strides[0] == 1
-    invariant every done in 0..axis { strides[done + 1] == strides[done] * counts[done] }
-
-    strides.push(try strides[axis].checked_mul(count))
-  }
+  for axis, count in counts { strides.push(try strides[axis].checked_mul(count)) }
 
   Lattice { counts: copy counts, strides }
 }

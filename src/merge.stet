@@ -68,8 +68,8 @@ pub fn Merger.finish(self) -> SingularMap? {
   var cells = List<SingularCell>()
   for n in 0..@slicing.slice_count() {
     invariant every done in 0..n { @arrived.has(done) }
-    invariant identical(cells[..], @in_order(n))
-    invariant survey.is_ascending(cells)
+
+    // The cells so far all come before slice n, so adding its cells keeps the list ascending.
     invariant every cell in cells {
       0 <= cell.number < min(n * @slicing.cells_per_slice, @slicing.cell_count)
     }

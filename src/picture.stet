@@ -61,10 +61,6 @@ fn plot(grid: Grid, regions: [Region], rows: Blocks, columns: Blocks) -> List<Li
 
   var marks = List.filled(rows.count, List.filled(columns.count, Mark.clear))
   for at, region in regions {
-    invariant every done in regions[..at] {
-      every cell in done.cells { is_marked(marks, grid, rows, columns, cell.number) }
-    }
-
     for i, cell in region.cells {
       invariant every done in regions[..at] {
         every each in done.cells { is_marked(marks, grid, rows, columns, each.number) }

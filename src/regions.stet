@@ -125,9 +125,6 @@ fn labels(map: SingularMap, grid: Lattice) -> List<Size> {
 
   var sets = UnionFind.new()
   for at in 0..map.cells.size {
-    invariant spans_no_gap(sets, map, grid)
-    invariant every done in 0..at { is_joined(sets, map, grid, done, grid.counts.size) }
-
     for axis in 0..grid.counts.size {
       invariant spans_no_gap(sets, map, grid)
       invariant every done in 0..at { is_joined(sets, map, grid, done, grid.counts.size) }

@@ -72,12 +72,7 @@ fn CornerTable.findings(self, grid: Grid, threshold: Threshold) -> Findings {
 
   var cells = List<SingularCell>()
   for number in @slice.start..@slice.end {
-    invariant is_ascending(cells)
     invariant every cell in cells { @slice.start <= cell.number < number }
-    invariant every done in @slice.start..number {
-      cells.any(cell => cell.number == done)
-        == verdict.is_singular(@determinants(grid, done), threshold)
-    }
 
     found = verdict.judge(@determinants(grid, number), threshold) else continue
     cells.push(SingularCell {

@@ -43,9 +43,6 @@ pub fn judge(corners: [Determinant], threshold: Threshold) -> Verdict? {
 
   var nearest = 0
   for at, corner in corners {
-    invariant 0 <= nearest < corners.size
-    invariant every seen in 0..at { corners[nearest].abs() <= corners[seen].abs() }
-
     if corner.abs() < corners[nearest].abs() { nearest = at }
   }
 

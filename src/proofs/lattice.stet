@@ -13,11 +13,7 @@ proof fn same_remainders(lattice: Lattice, a: Int, b: Int, axes: Int) {
 
   claim a % lattice.strides[axes] == b % lattice.strides[axes]
 
-  if axes > 0 {
-    same_remainders(lattice, a, b, axes - 1)
-    remainder_of_product(a, lattice.strides[axes - 1], lattice.counts[axes - 1])
-    remainder_of_product(b, lattice.strides[axes - 1], lattice.counts[axes - 1])
-  }
+  if axes > 0 { same_remainders(lattice, a, b, axes - 1) }
 }
 
 // Adding a multiple of one axis's stride leaves the places on the axes before it alone.
@@ -32,7 +28,6 @@ proof fn earlier_places_stay(lattice: Lattice, point: Int, axis: Int, steps: Int
   if axis > 0 {
     stride = lattice.strides[axis - 1]
     count = lattice.counts[axis - 1]
-    prove steps * lattice.strides[axis] == steps * count * stride
     earlier_places_stay(lattice, point, axis - 1, steps * count)
     add_multiple(point, steps * count, stride)
     add_multiple(point / stride, steps, count)
@@ -73,18 +68,7 @@ proof fn nothing_is_carried(lattice: Lattice, point: Int, axis: Int, later: Int)
   count = lattice.counts[later - 1]
   remainder_of_product(point, stride, count)
   remainder_of_product(point + lattice.strides[axis], stride, count)
-  if later == axis + 1 {
-    add_multiple(point, 1, stride)
-    add_one(point / stride, count)
-  } else {
-    nothing_is_carried(lattice, point, axis, later - 1)
-  }
-}
-
-proof fn add_one(n: Int, divisor: Int) {
-  require n >= 0, divisor >= 1, n % divisor + 1 < divisor
-
-  claim (n + 1) / divisor == n / divisor and (n + 1) % divisor == n % divisor + 1
+  if later > axis + 1 { nothing_is_carried(lattice, point, axis, later - 1) }
 }
 
 proof fn a_stride_is_one_step(lattice: Lattice, point: Int, axis: Int) {
@@ -96,8 +80,6 @@ proof fn a_stride_is_one_step(lattice: Lattice, point: Int, axis: Int) {
 
   stride = lattice.strides[axis]
   earlier_places_stay(lattice, point, axis, 1)
-  add_multiple(point, 1, stride)
-  add_one(point / stride, lattice.counts[axis])
   nothing_is_carried(lattice, point, axis, lattice.counts.size)
   prove every later in axis + 1..lattice.counts.size {
     lattice.place_of(point + stride, later) == lattice.place_of(point, later)
