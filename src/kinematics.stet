@@ -1,5 +1,4 @@
 // Where the hand is, and how it moves as each joint turns.
-import arrays
 import vectors { Vec3, vec3 }
 import extra/dual { Dual }
 import ./angles { Configuration, max_joints }
@@ -39,8 +38,9 @@ pub fn Kinematics.new(arm: Arm) -> Kinematics {
 pub data Hand { position: Vec3<F64>, jacobian: [Vec3<F64>; max_joints] }
 
 pub fn Kinematics.hand(self, pose: Configuration) -> Hand {
-  link_angles = pose + @angle_offsets
-  turns = Dual.variables(arrays.map(link_angles.degrees, angle => angle.to_radians()))
+  var radians = (pose + @angle_offsets).degrees
+  for edit angle in radians { angle = angle.to_radians() }
+  turns = Dual.variables(radians)
 
   // Carry the hand from the last link's frame down to the base, a joint at a time.
   var x = fixed(0.0), y = fixed(0.0), z = fixed(0.0)
@@ -53,10 +53,9 @@ pub fn Kinematics.hand(self, pose: Configuration) -> Hand {
     y = along * sin + across * cos
   }
 
-  Hand {
-    position: vec3(x.v, y.v, z.v),
-    jacobian: arrays.filled_by(joint => vec3(x.d[joint], y.d[joint], z.d[joint])),
-  }
+  var jacobian = [Vec3<F64>.zero(); max_joints]
+  for joint in 0..max_joints { jacobian[joint] = vec3(x.d[joint], y.d[joint], z.d[joint]) }
+  Hand { position: vec3(x.v, y.v, z.v), jacobian }
 }
 
 // If the Jacobian isn't square, this is the product of its singular values, which is never
