@@ -66,10 +66,11 @@ pub fn SmallArm.singular_cells(self) -> List<SingularCell> {
     values = corners.map(pose => kinematics.determinant(Configuration.of(pose, at => F64(at))))
     changes_sign = values.any(a => values.any(b => a < 0.0 < b))
     nearest = values.find_min_by(value => value.abs()) else panic("a cell has corners")
-    if changes_sign or values.any(value => value.abs() < threshold) {
+    is_below = values.any(value => value.abs() < threshold)
+    if changes_sign or is_below {
       cells.push(SingularCell {
         number,
-        reason: if changes_sign { :changes_sign } else { :below_threshold },
+        reason: if is_below { :below_threshold } else { :changes_sign },
         corner: every_corner.find(corners[nearest]) else panic("every corner is listed"),
         smallest: values[nearest].abs(),
       })

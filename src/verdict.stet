@@ -6,7 +6,8 @@ pub type Threshold = F64 where it > 0.0 and it.is_finite(), "must be above 0"
 pub type Determinant = F64 where it.is_finite()
 pub type Magnitude = F64 where it >= 0.0
 
-// Why a cell is singular. If both reasons hold, the change of sign is given.
+// Why a cell is singular. If both reasons hold, the threshold is given, since the sign of a
+// determinant that's nearly 0 may be only rounding noise.
 pub table Reason  | label: Str {
   changes_sign    | "changes sign"
   below_threshold | "below threshold"
@@ -29,7 +30,7 @@ pub fn judge(corners: [Determinant], threshold: Threshold) -> Verdict? {
 
   claim (result is not none) == is_singular(corners, threshold)
   claim if result is some(verdict) {
-    (verdict.reason is :changes_sign) == changes_sign(corners)
+    (verdict.reason is :below_threshold) == (verdict.smallest < threshold)
       and verdict.nearest < corners.size
       and verdict.smallest == corners[verdict.nearest].abs()
       and every corner in corners { verdict.smallest <= corner.abs() }
@@ -47,9 +48,10 @@ pub fn judge(corners: [Determinant], threshold: Threshold) -> Verdict? {
   }
 
   smallest = corners[nearest].abs()
-  if corners.any(corner => corner < 0.0) and corners.any(corner => corner > 0.0) {
-    return Verdict { reason: :changes_sign, nearest, smallest }
+  if smallest < threshold {
+    return Verdict { reason: :below_threshold, nearest, smallest }
   }
 
-  if smallest < threshold { Verdict { reason: :below_threshold, nearest, smallest } } else { none }
+  has_both_signs = corners.any(corner => corner < 0.0) and corners.any(corner => corner > 0.0)
+  if has_both_signs { Verdict { reason: :changes_sign, nearest, smallest } } else { none }
 }

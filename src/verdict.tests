@@ -16,3 +16,7 @@ test "a change of sign is seen even if the determinants' product would round to 
 test "a zero has no sign, but is below every threshold" {
   expect judge([each(0.0, -0.0), 4.0], 1e-300)?.reason == :below_threshold
 }
+
+test "rounding noise at a singular corner doesn't choose the reason" {
+  expect judge([each(1e-17, -1e-17), 4.0], 1e-3)?.reason == :below_threshold
+}
