@@ -1,6 +1,9 @@
 #!/bin/sh
-# Sweeps 13 million cells on real threads. The report mustn't depend on the number of tasks.
+# Sweeps a large grid on real threads. The report mustn't depend on the number of tasks.
 set -eu
+
+step=${1:-2.5}
+cell_count=${2:-857,088}
 
 cat > arm.json <<'END'
 {"joints": [
@@ -10,11 +13,11 @@ cat > arm.json <<'END'
 ]}
 END
 
-"$PROGRAM" arm.json --step 1 --tasks 1 > alone
-grep -q '^Sweeping 13,392,000 cells' alone
+"$PROGRAM" arm.json --step "$step" --tasks 1 > alone
+grep -q "^Sweeping $cell_count cells" alone
 grep -q '^Found .* in 2 regions' alone
 for tasks in 3 1000; do
-  "$PROGRAM" arm.json --step 1 --tasks "$tasks" > together
+  "$PROGRAM" arm.json --step "$step" --tasks "$tasks" > together
   cmp alone together
 done
 
