@@ -43,7 +43,7 @@ joints, with the wrist's center as the hand. Any sweep can miss what happens bet
 ## What's proved, and what's tested
 Proved, for every call that returns:
 - Given the determinants at its corners, a cell is marked exactly when two differ in sign or one is
-  below the threshold, and the smallest magnitude among them is the one that's kept.
+  below the threshold, and the smallest magnitude among them is found.
 - Each joint's cells run from limit to limit with no gap or overlap. Each cell of the grid has
   exactly one number, and is in exactly one slice. A slice's findings are just its marked cells.
 - The same findings merge into the same map in any order. There's no map while a slice is missing,
@@ -57,8 +57,8 @@ Checked at run time: no slice is merged twice, and every determinant is finite.
 Only tested:
 - The hand's position, the Jacobian and the determinant, against textbook formulas and a geometric
   model.
-- That each cell is judged on its own corners' determinants, however the grid is sliced, and that the
-  tasks deliver every slice. So it's tested, against a plain sweep and on real threads, that the
-  number of tasks doesn't change the report.
+- That each cell is judged on its own corners' determinants however the grid is sliced, that its
+  smallest is recorded with it, and that the tasks deliver every slice. So it's tested, against a
+  plain sweep and on real threads, that the number of tasks doesn't change the report.
 - That no region is listed twice, reading the description and options, and turning the regions and
   the picture's marks into text.
