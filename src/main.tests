@@ -56,6 +56,16 @@ test "a planar arm is singular where its elbow is straight" with scenarios {
   })
 }
 
+test "regions are numbered from the largest" with scenarios {
+  with_tool(() => {
+    report = run_command("elbow.json -s 360,5,10").stdout
+    expect report.lines().filter(line => line.starts_with("Region")) == [
+      "Region 1: 66 cells within [-160, 160] [-45, 110] [-55, 135]",
+      "Region 2: 5 cells within [-160, 160] [-45, -35] [-135, -95]",
+    ]
+  })
+}
+
 // At 30 and 150 degrees, the determinant's magnitude is 0.06.
 test "the threshold marks cells in which the sign doesn't change" with scenarios {
   with_tool(() => {

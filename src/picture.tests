@@ -5,8 +5,8 @@ import ./merge { SingularMap }
 import ./regions
 import ./survey { SingularCell }
 
-// The picture's rows from the top down, for a grid of one-degree cells.
-fn rows_of(counts: [Int], numbers: [Int], view: View) -> List<Text> {
+// The picture of these singular cells, in a grid of one-degree cells.
+fn picture_of(counts: [Int], numbers: [Int], view: View) -> Text {
   arm = Arm { joints: counts.map(count => Joint { length: 1.0, min: 0, max: Angle(count) }) }
   grid = Grid.of(arm, counts.map(_ => Step(1))) else panic("it's small")
   cells = numbers.map(number => {
@@ -14,8 +14,12 @@ fn rows_of(counts: [Int], numbers: [Int], view: View) -> List<Text> {
   })
 
   found = regions.group(SingularMap(grid.cells.size(), cells), grid.cells)
-  text = draw(grid, found, view)
-  text.lines().filter_map(line => Text(try line.split('|').get(1)))
+  draw(grid, found, view)
+}
+
+// The picture's rows from the top down.
+fn rows_of(counts: [Int], numbers: [Int], view: View) -> List<Text> {
+  picture_of(counts, numbers, view).lines().filter_map(line => Text(try line.split('|').get(1)))
 }
 
 const first_two = View { across: 0, up: 1 }
@@ -33,6 +37,14 @@ test "regions that lie behind one another, and those after the ninth, have marks
   expect rows_of([1, 1, 3], [0, 2], first_two) == ["*".repeat(64)]
   expect rows_of([64, 1], List.filled_by(11, n => 2 * n), first_two)
     == ["1.2.3.4.5.6.7.8.9.#.#" + ".".repeat(43)]
+}
+
+test "a row of several cells is labeled with the angle at which its first one starts" {
+  lines = picture_of([1, 101], [54], first_two).lines().map(line => Text(line))
+  rows = lines.filter(line => line.contains("|")).reversed()
+  expect rows.map(row => copy row.first_bytes(3)) == List.filled_by(21, n => "{5 * n}".pad_start(3))
+  expect rows.filter(row => row.contains("|1")).map(row => row.first_bytes(3)) == [" 50"]
+  expect lines[2].starts_with("101 +-")
 }
 
 type Side = Int where 1 <= it <= 500

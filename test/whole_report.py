@@ -1,0 +1,297 @@
+#!/usr/bin/env python3
+"""Compares every line of the report with a plain model's, for chosen arms and for random ones.
+
+The model shares nothing with the program. Its floats round differently, so a determinant or a
+position only has to be near the model's, and any corner that ties for the smallest may be named.
+"""
+import itertools
+import json
+import math
+import os
+import random
+import re
+import subprocess
+from decimal import Decimal
+
+
+def dot(a, b):
+    return sum(x * y for x, y in zip(a, b))
+
+
+def cross(a, b):
+    return [a[i - 2] * b[i - 1] - a[i - 1] * b[i - 2] for i in range(3)]
+
+
+def plus(a, b, times):
+    return [x + y * times for x, y in zip(a, b)]
+
+
+def turned(a, b, degrees):
+    cos, sin = math.cos(math.radians(degrees)), math.sin(math.radians(degrees))
+    return [x * cos + y * sin for x, y in zip(a, b)], [y * cos - x * sin for x, y in zip(a, b)]
+
+
+def volume(vectors):
+    """The size of the box that the vectors span, which is the product of their singular values."""
+    if not vectors:
+        return 1
+    first, *rest = sorted(vectors, key=lambda v: -dot(v, v))
+    square = dot(first, first)
+    return square and square**0.5 * volume([plus(v, first, -dot(v, first) / square) for v in rest])
+
+
+def plain(number):
+    return f"{Decimal(number).normalize():f}"
+
+
+def counted(count, noun):
+    return f"{count:,} {noun}{'' if count == 1 else 's'}"
+
+
+class Arm:
+    def __init__(self, joints):
+        self.joints = joints
+        self.directions = 2 if all(j["twist"] % 180 == 0 for j in joints[:-1]) else 3
+        offsets = [0] + [j["offset"] * (self.directions == 3) for j in joints[1:]]
+        reach = sum(map(math.hypot, [j["length"] for j in joints], offsets))
+        self.scale = reach ** min(len(joints), self.directions)
+
+    def hand(self, pose):
+        """Returns the hand's position, and the Jacobian's columns."""
+        x, y, z, at, axes = [1, 0, 0], [0, 1, 0], [0, 0, 1], [0, 0, 0], []
+        for joint, angle in zip(self.joints, pose):
+            axes.append((at, z))
+            x, y = turned(x, y, float(angle) + joint["angle_offset"])
+            at = plus(plus(at, z, joint["offset"]), x, joint["length"])
+            y, z = turned(y, z, joint["twist"])
+        return at, [cross(axis, plus(at, origin, -1)) for origin, axis in axes]
+
+    def determinant(self, pose):
+        columns = self.hand(pose)[1]
+        if len(columns) == self.directions:
+            return dot(cross(*columns[:2]), (columns + [[0, 0, 1]])[2])
+        rows = list(zip(*columns))[: self.directions]
+        return volume(min(columns, rows, key=len))
+
+
+class Model:
+    """A cell is a tuple that has its place along each joint."""
+
+    def __init__(self, joints, steps, threshold):
+        self.arm = Arm(joints)
+        self.steps = [Decimal(str(step)) for step in steps]
+        self.threshold = threshold or self.arm.scale / 1000
+        self.edges = []
+        for joint, step in zip(joints, self.steps):
+            low, high = Decimal(str(joint["min"])), Decimal(str(joint["max"]))
+            starts = itertools.takewhile(lambda edge: edge < high, itertools.count(low, step))
+            self.edges.append([*starts, high])
+
+        self.counts = [len(edges) - 1 for edges in self.edges]
+        self.values = {pose: self.arm.determinant(pose) for pose in itertools.product(*self.edges)}
+        self.singular = {}
+        for cell in itertools.product(*map(range, self.counts)):
+            values = [self.values[pose] for pose in self.corners(cell)]
+            smallest = min(map(abs, values))
+            if smallest < self.threshold:
+                self.singular[cell] = smallest, "below threshold"
+            elif min(values) < 0 < max(values):
+                self.singular[cell] = smallest, "changes sign"
+
+    def spans(self, cell):
+        return [edges[place : place + 2] for edges, place in zip(self.edges, cell)]
+
+    def corners(self, cell):
+        return itertools.product(*self.spans(cell))
+
+    def regions(self):
+        found, left = [], set(self.singular)
+        while left:
+            region = [left.pop()]
+            for cell in region:
+                for joint, move in itertools.product(range(len(cell)), (-1, 1)):
+                    neighbor = (*cell[:joint], cell[joint] + move, *cell[joint + 1 :])
+                    if neighbor in left:
+                        left.remove(neighbor)
+                        region.append(neighbor)
+            found.append(sorted(region, key=lambda cell: cell[::-1]))
+        return sorted(found, key=lambda region: (-len(region), region[0][::-1]))
+
+    def check_magnitude(self, text, expected):
+        """Six digits are printed, so rounding moves a number by at most 5 in a million."""
+        assert text == f"{float(text):.6g}", text
+        is_near = math.isclose(float(text), expected, rel_tol=6e-6, abs_tol=self.arm.scale * 1e-13)
+        assert is_near, f"{text} should be {expected}"
+
+
+class Lines:
+    def __init__(self, text):
+        self.rest = iter(text.split("\n"))
+
+    def expect(self, *lines):
+        for line in lines:
+            printed = next(self.rest)
+            assert printed == line, f"\nexpected: {line}\n printed: {printed}"
+
+    def read(self, template):
+        """Returns what the next line has in place of each % in the template."""
+        printed = next(self.rest)
+        found = re.fullmatch(re.escape(template).replace("%", "(.*)"), printed)
+        assert found, f"\nexpected: {template}\n printed: {printed}"
+        return found.groups()
+
+
+def check_heading(lines, model):
+    rows = [["Joint", "Min", "Max", "Step", "Cells"]]
+    for joint, (edges, step, count) in enumerate(zip(model.edges, model.steps, model.counts), 1):
+        rows.append([str(joint), plain(edges[0]), plain(edges[-1]), plain(step), f"{count:,}"])
+    widths = [max(map(len, column)) for column in zip(*rows)]
+    lines.expect(*("  ".join(map(str.rjust, row, widths)) for row in rows), "")
+
+    cells = counted(math.prod(model.counts), "cell")
+    model.check_magnitude(*lines.read(f"Sweeping {cells} with a threshold of %."), model.threshold)
+    if len(model.counts) != model.arm.directions:
+        lines.expect(
+            f"Warning: {len(model.counts)} joints move the hand in {model.arm.directions}"
+            " directions, so the determinant has no sign.",
+            "A singular pose is found only if a corner near it is below the threshold.",
+        )
+
+
+def check_summary(lines, model, number, region):
+    extents = " ".join(
+        f"[{plain(edges[min(places)])}, {plain(edges[max(places) + 1])}]"
+        for edges, places in zip(model.edges, zip(*region))
+    )
+    lines.expect("", f"Region {number}: {counted(len(region), 'cell')} within {extents}")
+
+    poses = {", ".join(map(plain, pose)): pose for cell in region for pose in model.corners(cell)}
+    [smallest] = lines.read("  smallest |determinant| %")
+    model.check_magnitude(smallest, min(abs(model.values[pose]) for pose in poses.values()))
+    pose = poses[lines.read("  with the joints at (%)")[0]]
+    model.check_magnitude(smallest, abs(model.values[pose]))
+
+    for text, expected in zip(lines.read("  and the hand at (%, %, %)"), model.arm.hand(pose)[0]):
+        assert re.fullmatch(r"-?\d+(\.\d{0,5}[1-9])?", text) and text != "-0", text
+        assert abs(float(text) - expected) < 6e-7, f"{text} should be {expected}"
+
+
+def check_cells(lines, model, region):
+    formats = []
+    for edges, step in zip(model.edges, model.steps):
+        places = max(len(plain(angle).partition(".")[2]) for angle in (edges[0], edges[-1], step))
+        formats.append(f"{max(len(f'{edge:.{places}f}') for edge in edges)}.{places}f")
+
+    for cell in region:
+        smallest, reason = model.singular[cell]
+        spans = [f"[{a:{form}}, {b:{form}}]" for (a, b), form in zip(model.spans(cell), formats)]
+        [padded] = lines.read(f"    {' '.join(spans)}  %  {reason}")
+        assert padded == padded.strip().ljust(11), repr(padded)
+        model.check_magnitude(padded.strip(), smallest)
+
+
+def blocks(count, limit):
+    """Gathers a joint's cells into the shortest runs of which there are no more than the limit."""
+    size = next(size for size in itertools.count(1) if size * limit >= count)
+    return [range(start, start + size) for start in range(0, count, size)]
+
+
+def check_picture(lines, model, regions, across, up):
+    rows, columns = blocks(model.counts[up], 24), blocks(model.counts[across], 64)
+    shadows = [{(cell[up], cell[across]) for cell in region} for region in regions]
+
+    def symbol(row, column):
+        block = set(itertools.product(row, column))
+        numbers = [number for number, shadow in enumerate(shadows, 1) if shadow & block]
+        return "*" if len(numbers) > 1 else ".123456789#"[min(sum(numbers), 10)]
+
+    top = plain(model.edges[up][-1])
+    labels = [plain(model.edges[up][row.start]) for row in rows]
+    margin, width = max(map(len, [top, *labels])), 64 // len(columns)
+    border = f"+{'-' * width * len(columns)}+"
+    lines.expect("", f"Joint {up + 1} (up) against joint {across + 1} (across)")
+    lines.expect(f"{top:>{margin}} {border}")
+    for row, label in reversed(list(zip(rows, labels))):
+        lines.expect(f"{label:>{margin}} |{''.join(symbol(row, c) * width for c in columns)}|")
+
+    left, right = plain(model.edges[across][0]), plain(model.edges[across][-1])
+    lines.expect(f"{'':{margin}} {border}")
+    lines.expect(f"{'':{margin}} {left}{right:>{len(border) - len(left)}}")
+    lines.expect(". clear   1-9 that region   # a later region   * several regions")
+
+
+def check(joints, steps, threshold=None, picture=None, brief=False):
+    """Checks one run's whole report, and returns its number of regions."""
+    with open("arm.json", "w") as file:
+        json.dump({"joints": joints}, file)
+
+    options = ["--step", ",".join(map(str, steps))]
+    options += ["--threshold", str(threshold)] if threshold else []
+    options += ["--picture", *map(str, picture)] if picture else []
+    options += ["--brief"] if brief else []
+    lines = Lines(subprocess.check_output([os.environ["PROGRAM"], "arm.json", *options], text=True))
+
+    model = Model(joints, steps, threshold)
+    regions = model.regions()
+    across, up = picture or ((2, 3) if len(joints) > 2 else (1, 2))
+    try:
+        check_heading(lines, model)
+        cells = counted(len(model.singular), "singular cell")
+        total = f"{cells} in {counted(len(regions), 'region')}"
+        lines.expect(f"Found {total if regions else 'no singular cells'}.")
+        for number, region in enumerate(regions, 1):
+            check_summary(lines, model, number, region)
+            if not brief:
+                check_cells(lines, model, region)
+        check_picture(lines, model, regions, across - 1, up - 1)
+        assert list(lines.rest) == [""], "the report goes on after the picture"
+    except Exception:
+        print("with", json.dumps({"joints": joints}), *options)
+        raise
+    return len(regions)
+
+
+def joint(length, low, high, twist=0, offset=0, angle_offset=0):
+    return dict(
+        length=length, min=low, max=high, twist=twist, offset=offset, angle_offset=angle_offset
+    )
+
+
+def check_chosen_arms():
+    # Each side of the picture has several cells to a block, and the grid has several slices.
+    elbow = [joint(0, -160, 160, 90, 0.67), joint(0.43, -45, 110), joint(0.35, -135, 135)]
+    assert check(elbow, [70, 1.25, 3.5], threshold=0.002) == 2
+
+    # Seen along the elbow, the two regions lie behind one another.
+    assert check(elbow, [7, 5, 10], picture=(2, 1), brief=True) == 2
+
+    # There are more regions than digits, and several have one size.
+    assert check([joint(400, -0.5, 0.25), joint(300, -1000, 1100.5)], [0.5, 12.25]) == 12
+
+    assert check([joint(1, 0, 90), joint(1, -90, 90)], [360, 360]) == 1
+    assert check([joint(1, 0, 90), joint(1, 10, 90)], [0.05, 360]) == 0
+
+
+def check_random_arm(rng):
+    count = rng.choice([2, 2, 2, 3, 3, 3, 3, 4, 5, 8])
+    twists = rng.choice([[0, 180], [0, 90, -90, 37.5], [90, -90]])
+    joints, steps = [], []
+    for _ in range(count):
+        low, width = round(rng.uniform(-200, 50), rng.randrange(3)) + 0.0, rng.randrange(90, 600)
+        length, offset = round(rng.uniform(0.1, 2), 2), round(rng.uniform(-1, 1), 2)
+        high = round(low + width, 2)
+        joints.append(joint(length, low, high, rng.choice(twists), offset, rng.randrange(-90, 90)))
+        cells = rng.uniform(0.5, {2: 100, 3: 30, 4: 8, 5: 5, 8: 1.7}[count])
+        steps.append(round(width / cells, rng.choice([1, 2, 6])))
+
+    # This threshold marks about a tenth of the corners, and is well above any rounding noise.
+    arm = Arm(joints)
+    sample = [abs(arm.determinant([rng.uniform(0, 360) for _ in joints])) for _ in range(10)]
+    threshold = None if rng.random() < 0.3 else max(min(sample), arm.scale * 1e-6)
+    picture = rng.choice([None, rng.sample(range(1, count + 1), 2)])
+    return check(joints, steps, threshold, picture, brief=rng.random() < 0.2)
+
+
+check_chosen_arms()
+region_counts = [check_random_arm(random.Random(seed)) for seed in range(40)]
+assert sum(count > 1 for count in region_counts) >= 10, "too few arms have several regions"
