@@ -3,6 +3,8 @@ import ./angles { Angle, Configuration, Degrees, max_joints }
 import ./arm { Arm }
 import ./lattice { Count, Lattice }
 
+part proofs/grid
+
 pub type Step = Angle where it > 0
 
 // One joint's range. Its cells start at `min`, and the last is cut short at `max` if it has to be.
@@ -42,6 +44,7 @@ pub type Grid {
   pub readonly axes: List<Axis>,
   pub readonly cells: Lattice,
   pub readonly corners: Lattice,
+  cell_corners: Lattice,  // the corners of any one cell, which has two ends on each joint
 
   // These count in a Degrees' own units, which floats hold exactly, so stepping never drifts.
   lowest: Configuration,
@@ -50,6 +53,8 @@ pub type Grid {
 } where axes.size <= max_joints, cells.counts.size == axes.size, corners.counts.size == axes.size
   claim every joint, axis in @axes { @cells.counts[joint] == axis.cell_count() }
   claim every joint, axis in @axes { @corners.counts[joint] == axis.cell_count() + 1 }
+  claim @cell_corners.counts.size == @axes.size
+  claim every count in @cell_corners.counts { count == 2 }
 
 const units_per_degree = F64(Degrees(1).units)
 
@@ -73,6 +78,7 @@ pub fn Grid.of(arm: Arm, steps: [Step]) -> Grid? {
     axes,
     cells: try Lattice.of(axes.map(axis => axis.cell_count())),
     corners: try Lattice.of(axes.map(axis => Count(axis.cell_count() + 1))),
+    cell_corners: try Lattice.of(axes.map(_ => Count(2))),
     lowest: Configuration.of(axes, axis => F64(axis.min.units)),
     highest: Configuration.of(axes, axis => F64(axis.max.units)),
     step: Configuration.of(axes, axis => F64(axis.step.units)),
@@ -91,12 +97,90 @@ pub fn Grid.span(self, cell: Int, joint: Int) -> (Degrees, Degrees) {
 
 // The corner of a cell at which every angle is lowest.
 pub fn Grid.first_corner(self, cell: Int) -> Int {
-  @corners.point_at(joint => @cells.place(cell, joint))
+  claim result == @first_corner_of(cell)
+
+  @cells.number_in(@corners, cell)
 }
 
 // What to add to a cell's first corner to get each of its corners, in ascending order.
 pub fn Grid.corner_offsets(self) -> List<Int> {
-  List.filled_by(1 << @axes.size, bits => @corners.point_at(joint => (bits >> joint) & 1))
+  claim @are_corner_offsets(result)
+
+  List.filled_by(@cell_corners.size(), n => @cell_corners.number_in(@corners, n))
+}
+
+// Whether a corner is at one end or the other of a cell, on every joint.
+pub spec fn Grid.is_corner_of(self, corner: Int, cell: Int) -> Bool {
+  @corners.has(corner) and every joint in 0..@axes.size {
+    0 <= @corners.place_of(corner, joint) - @cells.place_of(cell, joint) <= 1
+  }
+}
+
+pub spec fn Grid.first_corner_of(self, cell: Int) -> Int {
+  opaque
+  @corners.number_of(@cells.places_of(cell))
+}
+
+pub spec fn Grid.are_corner_offsets(self, offsets: [Int]) -> Bool {
+  opaque
+  offsets.size == @cell_corners.size()
+    and every n, offset in offsets { offset == @corners.number_of(@cell_corners.places_of(n)) }
+}
+
+// The offsets lead to all of a cell's corners, and to no others.
+pub proof fn offsets_lead_to_corners(grid: Grid, offsets: [Int], cell: Int) {
+  require grid.are_corner_offsets(offsets), cell >= 0
+
+  claim every offset in offsets { grid.is_corner_of(grid.first_corner_of(cell) + offset, cell) }
+  claim every corner: Int {
+    if grid.is_corner_of(corner, cell) {
+      any offset in offsets { corner == grid.first_corner_of(cell) + offset }
+    }
+  } by {
+    corner_has_an_offset(grid, offsets, cell, corner)
+  }
+
+  prove every n, offset in offsets {
+    grid.is_corner_of(grid.first_corner_of(cell) + offset, cell)
+  } by {
+    offset_moves_places(grid, offsets, cell, n)
+  }
+}
+
+pub proof fn offsets_ascend(grid: Grid, offsets: [Int]) {
+  require grid.are_corner_offsets(offsets)
+
+  claim offsets.size > 0
+  claim every offset in offsets { offset >= 0 }
+  claim every j in 0..offsets.size {
+    every i in 0..j { offsets[i] < offsets[j] }
+  }
+
+  prove every n in 0..offsets.size { offsets[n] >= 0 } by {
+    lattice.every_point_is_numbered(grid.corners, grid.cell_corners.places_of(n))
+  }
+
+  prove every j in 0..offsets.size {
+    every i in 0..j { offsets[i] < offsets[j] }
+  } by {
+    lattice.order_is_kept(grid.cell_corners, grid.corners, i, j)
+  }
+}
+
+pub proof fn first_corners_ascend(grid: Grid, a: Int, b: Int) {
+  require grid.cells.has(a), grid.cells.has(b), a <= b
+
+  claim grid.first_corner_of(a) <= grid.first_corner_of(b)
+
+  if a < b { lattice.order_is_kept(grid.cells, grid.corners, a, b) }
+}
+
+// At a cell's corner, each joint is at one end of the span that's listed for the cell.
+pub proof fn corners_are_at_the_ends_of_spans(grid: Grid, cell: Int, corner: Int, joint: Int) {
+  require cell >= 0, grid.is_corner_of(corner, cell), 0 <= joint < grid.axes.size
+
+  claim grid.corner_angle(corner, joint) == grid.span(cell, joint).0
+    or grid.corner_angle(corner, joint) == grid.span(cell, joint).1
 }
 
 pub fn Grid.corner_angle(self, corner: Int, joint: Int) -> Degrees {

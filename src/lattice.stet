@@ -32,17 +32,38 @@ pub fn Lattice.place(self, point: Int, axis: Int) -> Int {
   point / @strides[axis] % @counts[axis]
 }
 
-// The point that's at `place(axis)` on each axis.
-pub fn Lattice.point_at(self, place: fn(Int) -> Int) -> Int {
-  var point = 0
-  for axis in 0..@counts.size { point += place(axis) * @strides[axis] }
-  point
+// The number that a point has in a larger box, which starts where this one does.
+pub fn Lattice.number_in(self, larger: Lattice, point: Int) -> Int {
+  proved require @fits_in(larger)
+
+  claim result == larger.number_of(@places_of(point))
+
+  var number = 0
+  for axis in 0..@counts.size {
+    invariant number == larger.number_of(@places_of(point)[..axis])
+
+    number += @place(point, axis) * larger.strides[axis]
+  }
+
+  number
+}
+
+pub spec fn Lattice.fits_in(self, larger: Lattice) -> Bool {
+  @counts.size == larger.counts.size
+    and every axis, count in @counts { count <= larger.counts[axis] }
 }
 
 pub spec fn Lattice.has(self, point: Int) -> Bool { 0 <= point < @strides[@counts.size] }
 
 pub spec fn Lattice.place_of(self, point: Int, axis: Int) -> Int {
   if 0 <= axis < @counts.size { point / @strides[axis] % @counts[axis] } else { 0 }
+}
+
+pub spec fn Lattice.places_of(self, point: Int) -> [Int] {
+  claim result.size == @counts.size
+  claim every axis, place in result { place == @place_of(point, axis) }
+
+  range_list(0, @counts.size).map(axis => @place_of(point, axis))
 }
 
 // Whether b is one step beyond a on this axis, and level with it on every other.
@@ -95,6 +116,28 @@ pub proof fn every_point_is_numbered(lattice: Lattice, places: [Int]) {
   claim every axis, place in places { lattice.place_of(lattice.number_of(places), axis) == place }
 
   numbers_first_axes(lattice, places)
+}
+
+// Points are in the same order in a larger box.
+pub proof fn order_is_kept(lattice: Lattice, larger: Lattice, a: Int, b: Int) {
+  require lattice.fits_in(larger), lattice.has(a), lattice.has(b), a < b
+
+  claim larger.number_of(lattice.places_of(a)) < larger.number_of(lattice.places_of(b))
+
+  first_axes_keep_order(lattice, larger, a, b, lattice.counts.size)
+}
+
+// Adding two points' numbers adds their places.
+pub proof fn numbers_add(lattice: Lattice, a: [Int], b: [Int], sums: [Int]) {
+  require a.size == b.size, b.size == sums.size, sums.size <= lattice.counts.size
+  require every axis, sum in sums { sum == a[axis] + b[axis] }
+
+  claim lattice.number_of(sums) == lattice.number_of(a) + lattice.number_of(b)
+
+  if sums.size > 0 {
+    last = sums.size - 1
+    numbers_add(lattice, a[..last], b[..last], sums[..last])
+  }
 }
 
 pub spec fn Lattice.number_of(self, places: [Int]) -> Int {

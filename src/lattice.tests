@@ -2,9 +2,11 @@ test "the points are numbered in order, with the first axis fastest" {
   lattice = Lattice.of([3, 1, 2]) else panic("it's small")
   expect lattice.size() == 6
 
+  larger = Lattice.of([10, 10, 10]) else panic("it's small")
   places = [[0, 0, 0], [1, 0, 0], [2, 0, 0], [0, 0, 1], [1, 0, 1], [2, 0, 1]]
   for point, expected in places {
-    expect lattice.point_at(axis => expected[axis]) == point
+    expect lattice.number_in(lattice, point) == point
+    expect lattice.number_in(larger, point) == expected[0] + 10 * expected[1] + 100 * expected[2]
     for axis in 0..3 { expect lattice.place(point, axis) == expected[axis] }
   }
 }

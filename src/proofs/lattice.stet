@@ -87,3 +87,25 @@ proof fn a_stride_is_one_step(lattice: Lattice, point: Int, axis: Int) {
     nothing_is_carried(lattice, point, axis, later)
   }
 }
+
+proof fn first_axes_keep_order(lattice: Lattice, larger: Lattice, a: Int, b: Int, axes: Int) {
+  require lattice.fits_in(larger), a >= 0, b >= 0, 0 <= axes <= lattice.counts.size
+  require a % lattice.strides[axes] < b % lattice.strides[axes]
+
+  claim larger.number_of(lattice.places_of(a)[..axes])
+    < larger.number_of(lattice.places_of(b)[..axes])
+
+  if axes > 0 {
+    last = axes - 1
+    stride = lattice.strides[last]
+    remainder_of_product(a, stride, lattice.counts[last])
+    remainder_of_product(b, stride, lattice.counts[last])
+    prove lattice.place_of(a, last) <= lattice.place_of(b, last)
+    if lattice.place_of(a, last) == lattice.place_of(b, last) {
+      first_axes_keep_order(lattice, larger, a, b, last)
+    } else {
+      numbers_first_axes(larger, lattice.places_of(a)[..last])
+      numbers_first_axes(larger, lattice.places_of(b)[..last])
+    }
+  }
+}
