@@ -17,6 +17,8 @@ pub Configuration is vector
 pub fn Configuration.filled_by(joint_count: Int, degrees_at: fn(Int) -> F64) -> Configuration {
   require joint_count <= max_joints
 
+  claim every joint in 0..joint_count { identical(result.degrees[joint], degrees_at(joint)) }
+
   var degrees = [0.0; max_joints]
   for joint in 0..joint_count { degrees[joint] = degrees_at(joint) }
   Configuration { degrees }
@@ -28,9 +30,17 @@ pub fn Configuration.of<T>(items: [T], degrees_of: fn(T) -> F64) -> Configuratio
 
 // Multiplies joint by joint.
 pub fn Configuration.times(self, other: Configuration) -> Configuration {
+  claim every joint in 0..max_joints {
+    identical(result.degrees[joint], @degrees[joint] * other.degrees[joint])
+  }
+
   Configuration.filled_by(max_joints, joint => @degrees[joint] * other.degrees[joint])
 }
 
 pub fn Configuration.at_most(self, limit: Configuration) -> Configuration {
+  claim every joint in 0..max_joints {
+    identical(result.degrees[joint], min(@degrees[joint], limit.degrees[joint]))
+  }
+
   Configuration.filled_by(max_joints, joint => min(@degrees[joint], limit.degrees[joint]))
 }

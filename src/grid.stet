@@ -55,6 +55,11 @@ pub type Grid {
   claim every joint, axis in @axes { @corners.counts[joint] == axis.cell_count() + 1 }
   claim @cell_corners.counts.size == @axes.size
   claim every count in @cell_corners.counts { count == 2 }
+  claim every joint, axis in @axes {
+    identical(@lowest.degrees[joint], F64(axis.min.units))
+      and identical(@highest.degrees[joint], F64(axis.max.units))
+      and identical(@step.degrees[joint], F64(axis.step.units))
+  }
 
 const units_per_degree = F64(Degrees(1).units)
 
@@ -188,6 +193,26 @@ pub fn Grid.corner_angle(self, corner: Int, joint: Int) -> Degrees {
 }
 
 pub fn Grid.pose_at(self, corner: Int) -> Configuration {
+  claim every joint in 0..@axes.size {
+    is_near(result.degrees[joint], @corner_angle(corner, joint))
+  }
+
   places = Configuration.filled_by(@axes.size, joint => F64(@corners.place(corner, joint)))
-  (@lowest + @step * places).at_most(@highest) / units_per_degree
+  pose = (@lowest + @step * places).at_most(@highest) / units_per_degree
+  prove every joint in 0..@axes.size {
+    identical(pose.degrees[joint], stepped(@axes[joint], @corners.place_of(corner, joint)))
+  }
+
+  prove every joint in 0..@axes.size {
+    is_near(pose.degrees[joint], @corner_angle(corner, joint))
+  } by {
+    stepping_is_accurate(@axes[joint], @corners.place_of(corner, joint))
+  }
+
+  pose
+}
+
+// The prover allows for rounding at each step. A test shows that only the last step rounds.
+spec fn is_near(degrees: F64, angle: Degrees) -> Bool {
+  (degrees - F64(angle.units) / 1e6).abs() <= 1e-8
 }

@@ -32,3 +32,38 @@ proof fn corner_has_an_offset(grid: Grid, offsets: [Int], cell: Int, corner: Int
   offset_moves_places(grid, offsets, cell, n)
   lattice.numbers_are_unique(grid.corners, corner, grid.first_corner_of(cell) + offsets[n])
 }
+
+spec fn stepped(axis: Axis, n: Int) -> F64 {
+  min(F64(axis.min.units) + F64(axis.step.units) * F64(n), F64(axis.max.units)) / units_per_degree
+}
+
+proof fn stepping_is_accurate(axis: Axis, n: Int) {
+  require 0 <= n <= axis.cell_count()
+
+  claim is_near(stepped(axis, n), axis.edge(n))
+
+  prove 0 <= axis.step.units * n <= 3_000_000_000_000
+  prove n <= 3_000_000_000_000
+  prove axis.edge(n).units == min(axis.min.units + axis.step.units * n, axis.max.units)
+
+  product_is_accurate(axis.step.units, n)
+  sum_is_accurate(
+    axis.min.units,
+    axis.max.units,
+    axis.step.units * n,
+    F64(axis.step.units) * F64(n),
+  )
+}
+
+proof fn product_is_accurate(a: Int, b: Int) {
+  require 1 <= a <= 1_000_000_000_000, 0 <= b <= 3_000_000_000_000, a * b <= 3_000_000_000_000
+
+  claim (F64(a) * F64(b) - F64(a * b)).abs() <= F64(a * b) * 1e-15
+}
+
+proof fn sum_is_accurate(low: Int, high: Int, exact: Int, rounded: F64) {
+  require -1_000_000_000_000 <= low < high <= 1_000_000_000_000, 0 <= exact <= 3_000_000_000_000
+  require (rounded - F64(exact)).abs() <= F64(exact) * 1e-15
+
+  claim (min(F64(low) + rounded, F64(high)) / 1e6 - F64(min(low + exact, high)) / 1e6).abs() <= 1e-8
+}
