@@ -9,6 +9,7 @@ import ./options { Misuse, Options }
 import ./picture
 import ./regions
 import ./report
+import ./space { JointSpace }
 import ./sweep
 
 fn run(given: Options) {
@@ -20,14 +21,13 @@ fn run(given: Options) {
   // This comes first, so that whoever asked for a huge grid sees its size without waiting.
   io.with_stdout(add => add(report.heading(robot, grid, threshold)))
 
-  task_count = given.tasks else cores.count()
-  map = sweep.run(robot, grid, sweep.Settings { threshold, task_count })
+  space = JointSpace { arm: Kinematics(robot), grid, threshold }
+  map = sweep.run(space, sweep.Settings { task_count: given.tasks else cores.count() })
   found = regions.group(map, grid.cells)
-  kinematics = Kinematics(robot)
   io.with_stdout(add => {
     add(report.totals(found))
     for at, region in found {
-      add(report.region_summary(kinematics, grid, at + 1, region))
+      add(report.region_summary(space.arm, grid, at + 1, region))
       if not given.brief { report.list_cells(grid, region, add) }
     }
 

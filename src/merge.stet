@@ -1,14 +1,15 @@
 // Merges the slices' findings, which may arrive in any order, into one map.
 import ./slices { Slicing }
-import ./survey { Findings, SingularCell }
+import ./space { SingularCell }
+import ./survey { Findings }
 
 // The singular cells of a whole grid. No cell is listed twice, and none is outside the grid.
 pub type SingularMap { pub readonly cell_count: Int, pub readonly cells: List<SingularCell> }
-  claim survey.is_ascending(@cells)
+  claim space.is_ascending(@cells)
   claim every cell in @cells { 0 <= cell.number < @cell_count }
 
 pub fn SingularMap.new(cell_count: Int, take cells: List<SingularCell>) -> SingularMap {
-  proved require survey.is_ascending(cells)
+  proved require space.is_ascending(cells)
   proved require every cell in cells { 0 <= cell.number < cell_count }
 
   SingularMap { cell_count, cells }

@@ -1,13 +1,11 @@
 import random
-import ./kinematics { Kinematics }
 import ./model
 
 fn merge_slices(slicing: Slicing, order: [Int]) -> SingularMap? {
   small = model.elbow()
   var merger = Merger(slicing)
   for n in order {
-    findings =
-      survey.survey(Kinematics(small.arm()), small.grid(), model.threshold, slicing.slice(n))
+    findings = survey.survey(small.space(), slicing.slice(n))
     merger.add(n, findings)
   }
 

@@ -3,7 +3,7 @@ import ./angles { Angle, Configuration }
 import ./arm { Arm, Joint }
 import ./grid { Grid, Step }
 import ./kinematics { Kinematics }
-import ./survey { SingularCell }
+import ./space { JointSpace, SingularCell }
 import ./verdict { Threshold }
 
 type Length = Int where 0 <= it <= 3
@@ -16,7 +16,7 @@ pub data SmallJoint { length: Length, twist: Quarters, min: Start, width: Width,
 pub type SmallJoints = List<SmallJoint> where 2 <= it.size <= 4
 pub data SmallArm { joints: SmallJoints }
 
-pub const threshold: Threshold = 0.5
+const threshold: Threshold = 0.5
 
 pub fn SmallArm.arm(self) -> Arm {
   Arm {
@@ -31,6 +31,10 @@ pub fn SmallArm.arm(self) -> Arm {
 
 pub fn SmallArm.grid(self) -> Grid {
   Grid.of(@arm(), @joints.map(joint => Step(joint.step))) else panic("it's small")
+}
+
+pub fn SmallArm.space(self) -> JointSpace {
+  JointSpace { arm: Kinematics(@arm()), grid: @grid(), threshold }
 }
 
 // Every way to choose one item from each list, with the first list's choice changing fastest.

@@ -3,7 +3,7 @@ import ./arm { Arm, Joint }
 import ./grid { Step }
 import ./merge { SingularMap }
 import ./regions
-import ./survey { SingularCell }
+import ./space { SingularCell }
 
 // The picture of these singular cells, in a grid of one-degree cells.
 fn picture_of(counts: [Int], numbers: [Int], view: View) -> Text {

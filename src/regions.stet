@@ -2,7 +2,7 @@
 import graph { UnionFind }
 import ./lattice { Lattice }
 import ./merge { SingularMap }
-import ./survey { SingularCell }
+import ./space { SingularCell }
 
 pub type Region {
   pub readonly cells: List<SingularCell>,

@@ -2,7 +2,7 @@ import ./arm { Joint }
 import ./grid { Step }
 import ./merge { SingularMap }
 import ./regions
-import ./survey { SingularCell }
+import ./space { SingularCell }
 
 // Corner 9 is at (30, 0, 90), where the upper arm is level and the forearm points straight up. So
 // the hand is 0.4 out along 30 degrees, and 0.5 + 0.3 high.

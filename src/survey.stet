@@ -1,28 +1,30 @@
 // A sweeping task's job: finding the singular cells of one slice.
-import ./grid { Grid }
-import ./kinematics { Kinematics }
+import ./grid
 import ./slices { Slice }
-import ./verdict { Determinant, Magnitude, Reason, Threshold }
+import ./space { JointSpace, SingularCell }
+import ./verdict { Determinant }
 
-// `corner` is the one whose determinant has the smallest magnitude, which is `smallest`.
-pub data SingularCell { number: Int, reason: Reason, corner: Int, smallest: Magnitude }
-
-pub spec fn is_ascending(cells: [SingularCell]) -> Bool {
-  every i, a in cells {
-    every j, b in cells {
-      if i < j { a.number < b.number }
-    }
-  }
+pub type Findings {
+  pub readonly space: JointSpace,
+  pub readonly slice: Slice,
+  pub readonly cells: List<SingularCell>,
 }
+  claim @space.lists(@cells, @slice.start, @slice.end)
 
-pub type Findings { pub readonly slice: Slice, pub readonly cells: List<SingularCell> }
-  claim is_ascending(@cells)
-  claim every cell in @cells { @slice.start <= cell.number < @slice.end }
+pub fn survey(space: JointSpace, slice: Slice) -> Findings {
+  require slice.end <= space.grid.cells.size()
 
-pub fn survey(arm: Kinematics, grid: Grid, threshold: Threshold, slice: Slice) -> Findings {
-  claim result.slice == slice
+  claim identical(result.space, space) and result.slice == slice
 
-  CornerTable(arm, grid, slice).findings(grid, threshold)
+  table = CornerTable(space, slice)
+  var cells = List<SingularCell>()
+  for number in slice.start..slice.end {
+    invariant space.lists(cells, slice.start, number)
+
+    cells.push(table.judge(space, number) else continue)
+  }
+
+  Findings { space, slice, cells }
 }
 
 // The determinants at a slice's corners. Cells share corners, so each is worked out just once.
@@ -39,49 +41,99 @@ type CornerTable {
   values: List<Determinant>,
 }
 
-fn CornerTable.new(arm: Kinematics, grid: Grid, slice: Slice) -> CornerTable {
-  first = grid.first_corner(slice.start)
-  last = grid.first_corner(slice.end - 1)
-  offsets = grid.corner_offsets()
+// Whether `values` has the determinants from corner `from` up to corner `to`, beginning at `start`.
+spec fn has_window(
+  space: JointSpace,
+  values: [Determinant],
+  start: Int,
+  from: Int,
+  to: Int,
+) -> Bool {
+  0 <= start and start + to - from <= values.size and every at in start..start + to - from {
+    identical(values[at], space.determinant(from + at - start))
+  }
+}
+
+spec fn CornerTable.is_for(self, space: JointSpace) -> Bool {
+  last = space.grid.first_corner_of(@slice.end - 1)
+  @slice.end <= space.grid.cells.size()
+    and @first == space.grid.first_corner_of(@slice.start)
+    and space.grid.are_corner_offsets(@offsets)
+    and @window_starts.size == @offsets.size
+    and every n, start in @window_starts {
+      has_window(space, @values, start, @first + @offsets[n], last + @offsets[n] + 1)
+    }
+}
+
+fn CornerTable.new(space: JointSpace, slice: Slice) -> CornerTable {
+  proved require slice.end <= space.grid.cells.size()
+
+  claim result.slice == slice and result.is_for(space)
+
+  first = space.grid.first_corner(slice.start)
+  last = space.grid.first_corner(slice.end - 1)
+  offsets = space.grid.corner_offsets()
+  proof grid.offsets_ascend(space.grid, offsets)
+  proof grid.first_corners_ascend(space.grid, slice.start, slice.end - 1)
+  proof grid.offsets_lead_to_corners(space.grid, offsets, slice.start)
+  proof grid.offsets_lead_to_corners(space.grid, offsets, slice.end - 1)
 
   var window_starts = List<Int>(), values = List<Determinant>(), next_corner = first
-  for offset in offsets {
+  for n, offset in offsets {
+    invariant window_starts.size == n
+    invariant next_corner == if n == 0 { first } else { last + offsets[n - 1] + 1 }
+    invariant n == 0 or window_starts[n - 1] + last + 1 - first == values.size
+    invariant every done, start in window_starts {
+      has_window(space, values, start, first + offsets[done], last + offsets[done] + 1)
+    }
+
+    prove first + offset >= 0 and space.grid.corners.has(last + offset)
     next_corner = max(next_corner, first + offset)
     shared_count = next_corner - (first + offset)
-    window_starts.push(values.size - shared_count)
+    start = values.size - shared_count
     while next_corner <= last + offset {
-      values.push(arm.determinant(grid.pose_at(next_corner)))
+      invariant first + offset <= next_corner <= last + offset + 1
+      invariant start + next_corner - (first + offset) == values.size
+      invariant has_window(space, values, start, first + offset, next_corner)
+      invariant every done, earlier in window_starts {
+        has_window(space, values, earlier, first + offsets[done], last + offsets[done] + 1)
+      }
+
+      values.push(space.arm.determinant(space.grid.pose_at(next_corner)))
       next_corner += 1
     }
+
+    window_starts.push(start)
   }
 
   CornerTable { slice, first, offsets, window_starts, values }
 }
 
-fn CornerTable.determinants(self, grid: Grid, cell: Int) -> List<Determinant> {
-  into_window = grid.first_corner(cell) - @first
-  @window_starts.map(start => @values[start + into_window])
-}
+// Returns none if the cell isn't singular.
+fn CornerTable.judge(self, space: JointSpace, number: Int) -> SingularCell? {
+  proved require @is_for(space), @slice.start <= number < @slice.end
 
-fn CornerTable.findings(self, grid: Grid, threshold: Threshold) -> Findings {
-  claim result.slice == @slice
-  claim every number in @slice.start..@slice.end {
-    result.cells.any(cell => cell.number == number)
-      == verdict.is_singular(@determinants(grid, number), threshold)
+  claim (result is not none) == space.is_singular(number)
+  claim if result is some(cell) { cell.number == number and space.describes(cell) }
+
+  first_corner = space.grid.first_corner(number)
+  proof grid.first_corners_ascend(space.grid, @slice.start, number)
+  proof grid.first_corners_ascend(space.grid, number, @slice.end - 1)
+  corners = @window_starts.map(start => @values[start + (first_corner - @first)])
+  prove every n, offset in @offsets {
+    identical(corners[n], space.determinant(first_corner + offset))
   }
 
-  var cells = List<SingularCell>()
-  for number in @slice.start..@slice.end {
-    invariant every cell in cells { @slice.start <= cell.number < number }
+  proof grid.offsets_ascend(space.grid, @offsets)
+  proof grid.offsets_lead_to_corners(space.grid, @offsets, number)
+  prove verdict.changes_sign(corners) == space.changes_sign(number)
+  prove (any value in corners { value.abs() < space.threshold }) == space.is_below_threshold(number)
 
-    found = verdict.judge(@determinants(grid, number), threshold) else continue
-    cells.push(SingularCell {
-      number,
-      reason: found.reason,
-      corner: grid.first_corner(number) + @offsets[found.nearest],
-      smallest: found.smallest,
-    })
+  found = try verdict.judge(corners, space.threshold)
+  SingularCell {
+    number,
+    reason: found.reason,
+    corner: first_corner + @offsets[found.nearest],
+    smallest: found.smallest,
   }
-
-  Findings { slice: @slice, cells }
 }

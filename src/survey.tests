@@ -1,7 +1,8 @@
 import ./model { SmallArm }
+import ./verdict { Reason }
 
 fn check_slice(small: SmallArm, expected: [SingularCell], slice: Slice) {
-  found = survey(Kinematics(small.arm()), small.grid(), model.threshold, slice)
+  found = survey(small.space(), slice)
   expect found.cells == expected.filter(cell => slice.start <= cell.number < slice.end)
 }
 
@@ -33,5 +34,5 @@ test "a slice works out only the corners that it needs, each once" {
 }
 
 fn table_size(small: SmallArm, slice: Slice) -> Int {
-  CornerTable(Kinematics(small.arm()), small.grid(), slice).values.size
+  CornerTable(small.space(), slice).values.size
 }

@@ -3,17 +3,13 @@
 import cores
 import tasks
 import server/mailbox
-import ./arm { Arm }
-import ./grid { Grid }
-import ./kinematics { Kinematics }
 import ./lattice { Count }
 import ./merge { Merger, SingularMap }
 import ./slices { Slicing }
+import ./space { JointSpace }
 import ./survey { Findings }
-import ./verdict { Threshold }
 
 pub data Settings {
-  threshold: Threshold,
   task_count: Count,
 
   // The default is some milliseconds of work, beside which a message costs little.
@@ -28,10 +24,14 @@ data Receipt {}
 
 shared port Collector = mailbox.Mailbox<Delivery, Receipt>
 
-pub fn run(arm: Arm, grid: Grid, settings: Settings) -> SingularMap {
-  slicing = Slicing { cell_count: grid.cells.size(), cells_per_slice: settings.cells_per_slice }
+pub fn run(space: JointSpace, settings: Settings) -> SingularMap {
+  slicing = Slicing {
+    cell_count: space.grid.cells.size(),
+    cells_per_slice: settings.cells_per_slice,
+  }
+
   with Collector = mailbox.new() {
-    (map, _) = tasks.all(() => collect(slicing), () => survey_slices(arm, grid, slicing, settings))
+    (map, _) = tasks.all(() => collect(slicing), () => survey_slices(space, slicing, settings))
     map
   }
 }
@@ -48,14 +48,12 @@ fn collect(slicing: Slicing) -> SingularMap {
   merger.finish() else panic("as many different slices arrived as there are")
 }
 
-fn survey_slices(arm: Arm, grid: Grid, slicing: Slicing, settings: Settings) {
-  kinematics = Kinematics(arm)
+fn survey_slices(space: JointSpace, slicing: Slicing, settings: Settings) {
   tasks.each_index(slicing.slice_count(), max_tasks: settings.task_count, slice_number => {
     slice = slicing.slice(slice_number)
 
     // Tasks share one core, so each hands its arithmetic to a thread.
-    findings = cores.compute(() => survey.survey(kinematics, grid, settings.threshold, slice))
-      else fail Interrupted {}
+    findings = cores.compute(() => survey.survey(space, slice)) else fail Interrupted {}
 
     // A call fails only if this task or the collector has been canceled.
     _ = mailbox.call(Collector, Delivery { slice_number, findings }) catch _ { fail Interrupted {} }

@@ -1,11 +1,7 @@
 import ./model { SmallArm }
 
 fn sweep(small: SmallArm, task_count: Count, cells_per_slice: Count) -> SingularMap {
-  run(small.arm(), small.grid(), Settings {
-    threshold: model.threshold,
-    task_count,
-    cells_per_slice,
-  })
+  run(small.space(), Settings { task_count, cells_per_slice })
 }
 
 type Few = Int where 1 <= it <= 20

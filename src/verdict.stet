@@ -13,7 +13,7 @@ pub table Reason  | label: Str {
   below_threshold | "below threshold"
 }
 
-// `nearest` is the position of the corner whose determinant has the smallest magnitude.
+// `nearest` is the position of the first corner whose determinant has the smallest magnitude.
 pub data Verdict { reason: Reason, nearest: Size, smallest: Magnitude }
 
 pub spec fn changes_sign(corners: [Determinant]) -> Bool {
@@ -32,8 +32,9 @@ pub fn judge(corners: [Determinant], threshold: Threshold) -> Verdict? {
   claim if result is some(verdict) {
     (verdict.reason is :below_threshold) == (verdict.smallest < threshold)
       and verdict.nearest < corners.size
-      and verdict.smallest == corners[verdict.nearest].abs()
-      and every corner in corners { verdict.smallest <= corner.abs() }
+      and identical(verdict.smallest, corners[verdict.nearest].abs())
+      and (every corner in corners { verdict.smallest <= corner.abs() })
+      and every at in 0..verdict.nearest { verdict.smallest < corners[at].abs() }
   }
 
   // A cell that's called clear has every corner well to one side of 0.

@@ -1,0 +1,70 @@
+// What a sweep is asked, and the rules for its answer. The rules mention no slices, tasks or
+// tables, and share no code with the functions that are proved to follow them.
+import ./grid { Grid }
+import ./kinematics { Kinematics }
+import ./verdict { Magnitude, Reason, Threshold }
+
+// An arm's joint space, split into cells. These are all that the map depends on.
+pub data JointSpace { arm: Kinematics, grid: Grid, threshold: Threshold }
+
+// `corner` is the one whose determinant has the smallest magnitude, which is `smallest`.
+pub data SingularCell { number: Int, reason: Reason, corner: Int, smallest: Magnitude }
+
+pub spec fn JointSpace.determinant(self, corner: Int) -> F64 {
+  if @grid.corners.has(corner) { @arm.determinant(@grid.pose_at(corner)) } else { 0.0 }
+}
+
+pub spec fn JointSpace.changes_sign(self, cell: Int) -> Bool {
+  (any corner: Int {
+    @grid.is_corner_of(corner, cell) and @determinant(corner) < 0.0
+  })
+    and (any corner: Int {
+      @grid.is_corner_of(corner, cell) and @determinant(corner) > 0.0
+    })
+}
+
+pub spec fn JointSpace.is_below_threshold(self, cell: Int) -> Bool {
+  any corner: Int {
+    @grid.is_corner_of(corner, cell) and @determinant(corner).abs() < @threshold
+  }
+}
+
+pub spec fn JointSpace.is_singular(self, cell: Int) -> Bool {
+  opaque
+  @changes_sign(cell) or @is_below_threshold(cell)
+}
+
+// Whether a cell has the right reason, and names the first of its corners that are nearest to 0.
+pub spec fn JointSpace.describes(self, cell: SingularCell) -> Bool {
+  opaque
+  (cell.reason is :below_threshold) == @is_below_threshold(cell.number)
+    and @grid.is_corner_of(cell.corner, cell.number)
+    and identical(cell.smallest, @determinant(cell.corner).abs())
+    and every corner: Int {
+      if @grid.is_corner_of(corner, cell.number) {
+        cell.smallest < @determinant(corner).abs()
+          or (cell.smallest == @determinant(corner).abs() and cell.corner <= corner)
+      }
+    }
+}
+
+pub spec fn is_ascending(cells: [SingularCell]) -> Bool {
+  every i, a in cells {
+    every j, b in cells {
+      if i < j { a.number < b.number }
+    }
+  }
+}
+
+// Whether `cells` has each singular cell from `start` up to `end` once, in order, and no others.
+pub spec fn JointSpace.lists(self, cells: [SingularCell], start: Int, end: Int) -> Bool {
+  is_ascending(cells)
+    and (every cell in cells {
+      start <= cell.number < end and @is_singular(cell.number) and @describes(cell)
+    })
+    and every number in start..end {
+      if @is_singular(number) {
+        any cell in cells { cell.number == number }
+      }
+    }
+}
