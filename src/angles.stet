@@ -28,6 +28,11 @@ pub fn Configuration.of<T>(items: [T], degrees_of: fn(T) -> F64) -> Configuratio
   Configuration.filled_by(items.size, joint => degrees_of(items[joint]))
 }
 
+// Unlike `==`, this tells 0 from -0.
+pub fn Configuration.is_identical(self, other: Configuration) -> Bool {
+  every joint, angle in @degrees { angle.bits() == other.degrees[joint].bits() }
+}
+
 // Multiplies joint by joint.
 pub fn Configuration.times(self, other: Configuration) -> Configuration {
   claim every joint in 0..max_joints {

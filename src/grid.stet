@@ -90,6 +90,13 @@ pub fn Grid.of(arm: Arm, steps: [Step]) -> Grid? {
   }
 }
 
+pub fn Grid.is_identical(self, other: Grid) -> Bool {
+  self == other
+    and @lowest.is_identical(other.lowest)
+    and @highest.is_identical(other.highest)
+    and @step.is_identical(other.step)
+}
+
 // The angles at which a cell begins and ends on one joint.
 pub fn Grid.span(self, cell: Int, joint: Int) -> (Degrees, Degrees) {
   require cell >= 0, 0 <= joint < @axes.size

@@ -11,6 +11,10 @@ fn fixed(value: F64) -> Tracked { Dual { v: value, d: [0.0; max_joints] } }
 
 data Link { length: F64, offset: F64, sin_twist: F64, cos_twist: F64 }
 
+fn Link.bits(self) -> [u64; 4] {
+  [@length.bits(), @offset.bits(), @sin_twist.bits(), @cos_twist.bits()]
+}
+
 // An arm, with all that doesn't depend on its pose worked out once.
 pub type Kinematics { links: List<Link>, angle_offsets: Configuration, is_planar: Bool }
   where links.size <= max_joints
@@ -31,6 +35,13 @@ pub fn Kinematics.new(arm: Arm) -> Kinematics {
     angle_offsets: Configuration.of(arm.joints, joint => F64(joint.angle_offset)),
     is_planar: arm.is_planar(),
   }
+}
+
+pub fn Kinematics.is_identical(self, other: Kinematics) -> Bool {
+  @links.size == other.links.size
+    and (every joint, link in @links { link.bits() == other.links[joint].bits() })
+    and @angle_offsets.is_identical(other.angle_offsets)
+    and @is_planar == other.is_planar
 }
 
 // The hand's position, and the Jacobian's column for each joint: the hand's velocity when that

@@ -1,6 +1,6 @@
 // Merges the slices' findings, which may arrive in any order, into one map.
 import ./slices { Slicing }
-import ./space { SingularCell }
+import ./space { JointSpace, SingularCell }
 import ./survey { Findings }
 
 // The singular cells of a whole grid. No cell is listed twice, and none is outside the grid.
@@ -26,19 +26,32 @@ pub fn SingularMap.find(self, number: Int) -> Size? {
   if at < @cells.size and @cells[at].number == number { at } else { none }
 }
 
-pub type Merger { slicing: Slicing, arrived: Map<Int, Findings> }
-  claim every n, findings in @arrived {
-    0 <= n < @slicing.slice_count() and findings.slice == @slicing.slice(n)
+pub type Merger {
+  pub readonly space: JointSpace,
+  slicing: Slicing,
+  arrived: Map<Int, List<SingularCell>>,
+}
+  claim @slicing.cell_count == @space.grid.cells.size()
+  claim every n, cells in @arrived {
+    0 <= n < @slicing.slice_count()
+      and @space.lists(cells, @slicing.slice(n).start, @slicing.slice(n).end)
   }
 
-pub fn Merger.new(slicing: Slicing) -> Merger { Merger { slicing, arrived: Map() } }
+pub fn Merger.new(space: JointSpace, slicing: Slicing) -> Merger {
+  require slicing.cell_count == space.grid.cells.size()
+
+  Merger { space, slicing, arrived: Map() }
+}
 
 // Takes the findings for slice n, which mustn't have arrived before.
 pub fn Merger.add(edit self, n: Int, take findings: Findings) {
   require 0 <= n < @slicing.slice_count(), findings.slice == @slicing.slice(n)
   require not @arrived.has(n)
 
-  claim @slicing == old @slicing
+  // A proof can't follow findings through a mailbox, so it relies on this test.
+  require findings.space.is_identical(@space)
+
+  claim @slicing == old @slicing and identical(@space, old @space)
   claim @arrived.has(n) and identical(@cells_of(n), (old findings).cells[..])
   claim every other: Int {
     other == n
@@ -46,11 +59,11 @@ pub fn Merger.add(edit self, n: Int, take findings: Findings) {
         and identical(@cells_of(other), (old self).cells_of(other)))
   }
 
-  @arrived.put(n, findings)
+  @arrived.put(n, findings.cells)
 }
 
 spec fn Merger.cells_of(self, n: Int) -> [SingularCell] {
-  if @arrived.get(n) is some(findings) { findings.cells } else { [] }
+  if @arrived.get(n) is some(cells) { cells } else { [] }
 }
 
 // The cells of the first `count` slices, in the slices' own order.
@@ -64,6 +77,7 @@ pub fn Merger.finish(self) -> SingularMap? {
   claim if result is some(map) {
     map.cell_count == @slicing.cell_count
       and identical(map.cells[..], @in_order(@slicing.slice_count()))
+      and @space.lists(map.cells, 0, map.cell_count)
   }
 
   var cells = List<SingularCell>()
@@ -71,12 +85,11 @@ pub fn Merger.finish(self) -> SingularMap? {
     invariant every done in 0..n { @arrived.has(done) }
 
     // The cells so far all come before slice n, so adding its cells keeps the list ascending.
-    invariant every cell in cells {
-      0 <= cell.number < min(n * @slicing.cells_per_slice, @slicing.cell_count)
-    }
+    invariant @space.lists(cells, 0, min(n * @slicing.cells_per_slice, @slicing.cell_count))
 
-    findings = try @arrived.get(n)
-    cells.extend(findings.cells)
+    found = try @arrived.get(n)
+    proof space.lists_join(@space, cells, found, @slicing.slice(n).start, @slicing.slice(n).end)
+    cells.extend(found)
   }
 
   SingularMap(@slicing.cell_count, cells)

@@ -10,6 +10,12 @@ pub data JointSpace { arm: Kinematics, grid: Grid, threshold: Threshold }
 // `corner` is the one whose determinant has the smallest magnitude, which is `smallest`.
 pub data SingularCell { number: Int, reason: Reason, corner: Int, smallest: Magnitude }
 
+pub fn JointSpace.is_identical(self, other: JointSpace) -> Bool {
+  claim if result { identical(self, other) }
+
+  @arm.is_identical(other.arm) and @grid.is_identical(other.grid) and @threshold == other.threshold
+}
+
 pub spec fn JointSpace.determinant(self, corner: Int) -> F64 {
   if @grid.corners.has(corner) { @arm.determinant(@grid.pose_at(corner)) } else { 0.0 }
 }
@@ -67,4 +73,39 @@ pub spec fn JointSpace.lists(self, cells: [SingularCell], start: Int, end: Int) 
         any cell in cells { cell.number == number }
       }
     }
+}
+
+// The rules allow just one map, so it can't depend on how the work was divided or ordered.
+pub proof fn there_is_one_map(space: JointSpace, a: [SingularCell], b: [SingularCell], end: Int) {
+  require space.lists(a, 0, end), space.lists(b, 0, end)
+
+  claim identical(a, b)
+
+  prove every x in a {
+    every y in b {
+      if x.number == y.number { identical(x, y) }
+    }
+  } by {
+    there_is_one_description(space, x, y)
+  }
+
+  same_members_sorted(a, b, (x, y) => x.number < y.number)
+}
+
+proof fn there_is_one_description(space: JointSpace, a: SingularCell, b: SingularCell) {
+  require space.describes(a), space.describes(b), a.number == b.number
+
+  claim identical(a, b)
+}
+
+pub proof fn lists_join(
+  space: JointSpace,
+  before: [SingularCell],
+  after: [SingularCell],
+  middle: Int,
+  end: Int,
+) {
+  require 0 <= middle <= end, space.lists(before, 0, middle), space.lists(after, middle, end)
+
+  claim space.lists(before + after, 0, end)
 }

@@ -24,21 +24,31 @@ data Receipt {}
 
 shared port Collector = mailbox.Mailbox<Delivery, Receipt>
 
+pub spec fn is_map_of(map: SingularMap, space: JointSpace) -> Bool {
+  map.cell_count == space.grid.cells.size() and space.lists(map.cells, 0, map.cell_count)
+}
+
 pub fn run(space: JointSpace, settings: Settings) -> SingularMap {
+  // The settings aren't mentioned, and `space.there_is_one_map` shows that this fixes the result.
+  claim if succeeds { is_map_of(result, space) }
+
   slicing = Slicing {
     cell_count: space.grid.cells.size(),
     cells_per_slice: settings.cells_per_slice,
   }
 
   with Collector = mailbox.new() {
-    (map, _) = tasks.all(() => collect(slicing), () => survey_slices(space, slicing, settings))
+    (map, _) =
+      tasks.all(() => collect(space, slicing), () => survey_slices(space, slicing, settings))
     map
   }
 }
 
 // The owner of the map. No other task can reach it.
-fn collect(slicing: Slicing) -> SingularMap {
-  var merger = Merger(slicing)
+fn collect(space: JointSpace, slicing: Slicing) -> SingularMap {
+  claim if succeeds { is_map_of(result, space) }
+
+  var merger = Merger(space, slicing)
   for _ in 0..slicing.slice_count() {
     (ticket, delivery) = mailbox.receive(Collector) else fail Interrupted {}
     merger.add(delivery.slice_number, delivery.findings)
