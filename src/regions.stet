@@ -4,22 +4,86 @@ import ./lattice { Lattice }
 import ./merge { SingularMap }
 import ./space { SingularCell }
 
+part proofs/regions
+
 pub type Region {
   pub readonly cells: List<SingularCell>,
   pub readonly nearest: SingularCell,  // the first of the cells that come nearest to singular
 }
   claim any cell in @cells { identical(cell, @nearest) }
   claim every cell in @cells { @nearest.smallest <= cell.smallest }
+  claim every cell in @cells {
+    if cell.smallest == @nearest.smallest { @nearest.number <= cell.number }
+  }
+  claim space.is_ascending(@cells)
 
 fn Region.new(take cells: List<SingularCell>) -> Region {
+  proved require space.is_ascending(cells)
+
   claim identical(result.cells, old cells)
 
   nearest = cells.min_by(cell => cell.smallest) else panic("a region has a cell")
   Region { cells, nearest }
 }
 
-// The largest region comes first. Regions of one size, and each one's cells, are in grid order.
+pub spec fn Region.has(self, number: Int) -> Bool {
+  any cell in @cells { cell.number == number }
+}
+
+// Whether the regions have all of the map's cells and no others, and no cell is in two of them.
+pub spec fn divide_the_map(regions: [Region], map: SingularMap) -> Bool {
+  (every cell in map.cells {
+    any region in regions { region.has(cell.number) }
+  })
+    and (every region in regions {
+      every cell in region.cells {
+        any other in map.cells { identical(cell, other) }
+      }
+    })
+    and every i, a in regions {
+      every j, b in regions {
+        every cell in a.cells { i == j or not b.has(cell.number) }
+      }
+    }
+}
+
+// Whether cells that share a face are in one region, and no region spans a gap.
+pub spec fn follow_faces(regions: [Region], map: SingularMap, grid: Lattice) -> Bool {
+  every region in regions {
+    (every i, a in map.cells {
+      every j, b in map.cells {
+        if share_face(map, grid, i, j) { region.has(a.number) == region.has(b.number) }
+      }
+    })
+      and every island: Set<Int> {
+        if is_sealed_off(map, grid, island) {
+          every i, a in map.cells {
+            every j, b in map.cells {
+              if region.has(a.number) and region.has(b.number) { island.has(i) == island.has(j) }
+            }
+          }
+        }
+      }
+  }
+}
+
+// Whether the largest region comes first, and those of one size are in grid order.
+pub spec fn are_in_order(regions: [Region]) -> Bool {
+  every i, a in regions {
+    every j, b in regions {
+      if i < j {
+        a.cells.size > b.cells.size
+          or (a.cells.size == b.cells.size and a.cells[0].number < b.cells[0].number)
+      }
+    }
+  }
+}
+
 pub fn group(map: SingularMap, grid: Lattice) -> List<Region> {
+  claim divide_the_map(result, map)
+  claim follow_faces(result, map, grid)
+  claim are_in_order(result)
+
   // Each region has just the cells with one label, and every label has its region.
   claim every region in result {
     any label in labels(map, grid) { is_labeled(region.cells, map, labels(map, grid), label) }
@@ -61,10 +125,23 @@ pub fn group(map: SingularMap, grid: Lattice) -> List<Region> {
         or any region in regions { is_labeled(region.cells, map, all_labels, label) }
     }
 
+    invariant regions.size == at
+    invariant every i, region in regions { is_labeled(region.cells, map, all_labels, keys[i]) }
+
+    proof label_picks_cells(map, all_labels, key)
     regions.push(Region(members.swap_remove(key) else panic("each key is removed once")))
   }
 
-  regions.sort_by(region => -region.cells.size)
+  prove every j in 0..regions.size {
+    every i in 0..j { regions[i].cells[0].number != regions[j].cells[0].number }
+  } by {
+    label_picks_cells(map, all_labels, keys[i])
+    label_picks_cells(map, all_labels, keys[j])
+  }
+
+  regions.sort_by(region => (-region.cells.size, region.cells[0].number))
+  prove are_in_order(regions)
+  proof labeled_regions_are_right(regions, map, grid, all_labels)
   regions
 }
 
