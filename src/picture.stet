@@ -1,8 +1,12 @@
 // A coarse picture of the regions over two joints, looking through all the others.
+import ./angles { Degrees }
 import ./grid { Axis, Grid }
 import ./lattice { Count }
 import ./regions { Region }
 import ./report
+import ./space { SingularCell }
+
+part proofs/picture
 
 const max_columns = 64
 const max_rows = 24
@@ -27,8 +31,12 @@ fn Mark.symbol(self) -> Text {
 
 // Gathers one joint's cells into the picture's rows or columns.
 type Blocks { joint: Size, axis: Axis, cells_each: Count, count: Count }
+  // Every cell is in a block, and no block is empty.
+  claim (@count - 1) * @cells_each < @axis.cell_count() <= @count * @cells_each
 
 fn Blocks.new(grid: Grid, joint: Size, max_count: Count) -> Blocks {
+  claim result.joint == joint and result.axis == grid.axes[joint] and result.count <= max_count
+
   axis = grid.axes[joint]
   cells_each = axis.cell_count().ceil_div(max_count)
   Blocks { joint, axis, cells_each, count: axis.cell_count().ceil_div(cells_each) }
@@ -38,7 +46,46 @@ fn Blocks.holding(self, grid: Grid, cell: Int) -> Int {
   grid.cells.place(cell, @joint) / @cells_each
 }
 
-fn Blocks.start_text(self, block: Int) -> Text { report.degrees(@axis.edge(block * @cells_each)) }
+// The angle that divides this block's cells, and those beyond it, from the ones before it.
+fn Blocks.start(self, block: Int) -> Degrees {
+  require 0 <= block < @count
+
+  claim every n in 0..@axis.cell_count() {
+    if n / @cells_each < block { @axis.edge(n + 1) <= result } else { result <= @axis.edge(n) }
+  }
+
+  claim @axis.min <= result
+
+  @axis.edge(block * @cells_each)
+}
+
+spec fn Blocks.block_of(self, grid: Grid, cell: Int) -> Int {
+  grid.cells.place_of(cell, @joint) / @cells_each
+}
+
+// One block of the picture.
+spec data Spot { rows: Blocks, row: Int, columns: Blocks, column: Int }
+
+spec fn Spot.has_any(self, grid: Grid, cells: [SingularCell]) -> Bool {
+  opaque
+  any cell in cells {
+    @rows.block_of(grid, cell.number) == @row and @columns.block_of(grid, cell.number) == @column
+  }
+}
+
+// Whether a mark tells just which regions have a cell in its block.
+spec fn Mark.is_right(self, spot: Spot, grid: Grid, regions: [Region]) -> Bool {
+  match self {
+    :clear => every region in regions { not spot.has_any(grid, region.cells) }
+    :region(number) => 1 <= number <= regions.size
+      and every at, region in regions { spot.has_any(grid, region.cells) == (at + 1 == number) }
+    :several => any i, a in regions {
+      any j, b in regions {
+        i < j and spot.has_any(grid, a.cells) and spot.has_any(grid, b.cells)
+      }
+    }
+  }
+}
 
 spec fn is_marked(
   marks: [List<Mark>],
@@ -47,13 +94,20 @@ spec fn is_marked(
   columns: Blocks,
   cell: Int,
 ) -> Bool {
-  row = grid.cells.place_of(cell, rows.joint) / rows.cells_each
-  column = grid.cells.place_of(cell, columns.joint) / columns.cells_each
+  row = rows.block_of(grid, cell)
+  column = columns.block_of(grid, cell)
   0 <= row < marks.size and 0 <= column < marks[row].size and marks[row][column] is not :clear
 }
 
 // Returns the marks by row, from the lowest up, and then by column.
 fn plot(grid: Grid, regions: [Region], rows: Blocks, columns: Blocks) -> List<List<Mark>> {
+  claim result.size == rows.count and every line in result { line.size == columns.count }
+  claim every row, line in result {
+    every column, mark in line {
+      mark.is_right(Spot { rows, row, columns, column }, grid, regions)
+    }
+  }
+
   // No singular cell is in a block that's shown as clear.
   claim every region in regions {
     every cell in region.cells { is_marked(result, grid, rows, columns, cell.number) }
@@ -61,7 +115,27 @@ fn plot(grid: Grid, regions: [Region], rows: Blocks, columns: Blocks) -> List<Li
 
   var marks = List.filled(rows.count, List.filled(columns.count, Mark.clear))
   for at, region in regions {
+    invariant marks.size == rows.count and every line in marks { line.size == columns.count }
+    invariant every row, line in marks {
+      every column, each in line {
+        each.is_right(Spot { rows, row, columns, column }, grid, regions[..at])
+      }
+    }
+
+    spec before = marks
     for i, cell in region.cells {
+      invariant marks.size == rows.count and every line in marks { line.size == columns.count }
+      invariant every row, line in marks {
+        every column, each in line {
+          each
+            == if Spot { rows, row, columns, column }.has_any(grid, region.cells[..i]) {
+              before[row][column].with_region(at + 1)
+            } else {
+              before[row][column]
+            }
+        }
+      }
+
       invariant every done in regions[..at] {
         every each in done.cells { is_marked(marks, grid, rows, columns, each.number) }
       }
@@ -72,6 +146,14 @@ fn plot(grid: Grid, regions: [Region], rows: Blocks, columns: Blocks) -> List<Li
 
       edit mark = marks[rows.holding(grid, cell.number)][columns.holding(grid, cell.number)]
       mark = mark.with_region(at + 1)
+    }
+
+    prove every row, line in marks {
+      every column, each in line {
+        each.is_right(Spot { rows, row, columns, column }, grid, regions[..at + 1])
+      }
+    } by {
+      one_more_region(before[row][column], Spot { rows, row, columns, column }, grid, regions, at)
     }
   }
 
@@ -85,7 +167,7 @@ pub fn draw(grid: Grid, regions: [Region], view: View) -> Text {
   width = columns.count * column_width
 
   // A row's label is the angle at which it starts, so the upper limit goes above the top row.
-  labels = List.filled_by(rows.count, row => rows.start_text(row))
+  labels = List.filled_by(rows.count, row => report.degrees(rows.start(row)))
   top = report.degrees(rows.axis.max)
   var margin = top.size
   for label in labels { margin = max(margin, label.size) }

@@ -3,7 +3,6 @@ import ./arm { Arm, Joint }
 import ./grid { Step }
 import ./merge { SingularMap }
 import ./regions
-import ./space { SingularCell }
 
 // The picture of these singular cells, in a grid of one-degree cells.
 fn picture_of(counts: [Int], numbers: [Int], view: View) -> Text {
