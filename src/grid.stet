@@ -68,11 +68,7 @@ pub fn Grid.of(arm: Arm, steps: [Step]) -> Grid? {
   require steps.size == arm.joints.size
 
   claim if result is some(grid) {
-    grid.axes.size == arm.joints.size and every i, joint in arm.joints {
-      grid.axes[i].min == joint.min
-        and grid.axes[i].max == joint.max
-        and grid.axes[i].step == steps[i]
-    }
+    grid.has_limits_of(arm) and every i, step in steps { grid.axes[i].step == step }
   }
 
   axes = List.filled_by(steps.size, i => {
@@ -88,6 +84,11 @@ pub fn Grid.of(arm: Arm, steps: [Step]) -> Grid? {
     highest: Configuration.of(axes, axis => F64(axis.max.units)),
     step: Configuration.of(axes, axis => F64(axis.step.units)),
   }
+}
+
+pub spec fn Grid.has_limits_of(self, arm: Arm) -> Bool {
+  @axes.size == arm.joints.size
+    and every i, joint in arm.joints { @axes[i].min == joint.min and @axes[i].max == joint.max }
 }
 
 pub fn Grid.is_identical(self, other: Grid) -> Bool {

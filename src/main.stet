@@ -5,14 +5,112 @@ import io
 import json
 import ./arm
 import ./kinematics { Kinematics }
-import ./options { Misuse, Options }
-import ./picture
-import ./regions
+import ./merge { SingularMap }
+import ./options { Misuse, Options, TaskCount }
+import ./picture { View }
+import ./regions { Region }
 import ./report
 import ./space { JointSpace }
 import ./sweep
 
+fn find_regions(space: JointSpace, task_count: TaskCount) -> List<Region> {
+  // The regions have each singular cell within the limits, and no other cell.
+  claim if succeeds {
+    every number: Int {
+      (any region in result { region.has(number) })
+        == (space.grid.cells.has(number) and space.is_singular(number))
+    }
+  }
+
+  claim if succeeds {
+    every region in result {
+      every cell in region.cells { space.describes(cell) }
+    }
+  }
+
+  claim if succeeds {
+    regions.are_in_order(result) and any map: SingularMap {
+      sweep.is_map_of(map, space)
+        and regions.divide_the_map(result, map)
+        and regions.follow_faces(result, map, space.grid.cells)
+    }
+  }
+
+  // A region's smallest determinant is the arm's at one of its corners, and none has a smaller one.
+  claim if succeeds {
+    every region in result {
+      region.has(region.nearest.number)
+        and space.grid.is_corner_of(region.nearest.corner, region.nearest.number)
+        and region.nearest.smallest == space.determinant(region.nearest.corner).abs()
+        and every cell in region.cells {
+          every corner: Int {
+            if space.grid.is_corner_of(corner, cell.number) {
+              region.nearest.smallest <= space.determinant(corner).abs()
+            }
+          }
+        }
+    }
+  }
+
+  regions.group(sweep.run(space, sweep.Settings { task_count }), space.grid.cells)
+}
+
+fn print_regions(space: JointSpace, found: [Region], view: View, is_brief: Bool) {
+  // Each region is described once, in order, under the number that the picture gives it.
+  claim before report.region_summary(kinematics, grid, number, region) {
+    number == report.region_summary.calls.size + 1
+      and number <= found.size
+      and identical(region, found[number - 1])
+      and identical((kinematics, grid), (space.arm, space.grid))
+  }
+
+  claim if succeeds { report.region_summary.calls.size == found.size }
+  claim before report.list_cells(grid, region, _) {
+    identical(grid, space.grid)
+      and last report.region_summary(_, _, _, described) returned _
+      and identical(region, described)
+  }
+
+  claim if succeeds {
+    report.list_cells.calls.size == if is_brief { 0 } else { found.size }
+  }
+
+  claim before report.totals(counted) { identical(counted, found) }
+  claim before picture.draw(grid, drawn, _) {
+    identical(grid, space.grid) and identical(drawn, found)
+  }
+
+  io.with_stdout(add => {
+    add(report.totals(found))
+    for at, region in found {
+      add(report.region_summary(space.arm, space.grid, at + 1, region))
+      if not is_brief { report.list_cells(space.grid, region, add) }
+    }
+
+    add(picture.draw(space.grid, found, view))
+  })
+}
+
 fn run(given: Options) {
+  // What's swept is the arm that was read, from limit to limit, and what's printed was found there.
+  claim before find_regions(space, _) {
+    any arm.parse(_) returned robot {
+      identical(space.arm, Kinematics(robot)) and space.grid.has_limits_of(robot)
+    }
+  }
+
+  claim before find_regions(space, _) {
+    if given.threshold is some(asked) { space.threshold == asked }
+  }
+
+  claim before print_regions(space, found, _, _) {
+    any find_regions(swept, _) returned all {
+      identical(swept, space) and identical(all[..], found)
+    }
+  }
+
+  claim if succeeds { print_regions.calls.size == 1 }
+
   robot = arm.parse(io.read(given.arm.path()))
   grid = given.grid_for(robot)
   threshold = given.threshold_for(robot)
@@ -22,17 +120,8 @@ fn run(given: Options) {
   io.with_stdout(add => add(report.heading(robot, grid, threshold)))
 
   space = JointSpace { arm: Kinematics(robot), grid, threshold }
-  map = sweep.run(space, sweep.Settings { task_count: given.tasks else cores.count() })
-  found = regions.group(map, grid.cells)
-  io.with_stdout(add => {
-    add(report.totals(found))
-    for at, region in found {
-      add(report.region_summary(space.arm, grid, at + 1, region))
-      if not given.brief { report.list_cells(grid, region, add) }
-    }
-
-    add(picture.draw(grid, found, view))
-  })
+  found = find_regions(space, given.tasks else cores.count())
+  print_regions(space, found, view, given.brief)
 }
 
 fn main() -> u8 {

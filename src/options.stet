@@ -37,6 +37,8 @@ pub table Misuse | message: LogLine {
 }
 
 pub fn Options.grid_for(self, arm: Arm) -> Grid {
+  claim if succeeds { result.has_limits_of(arm) }
+
   var steps = List<Step>()
   for text in @step.split(',') {
     degrees = Degrees.read(text.trim()) else fail Misuse.bad_step
