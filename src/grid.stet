@@ -201,6 +201,9 @@ pub fn Grid.corner_angle(self, corner: Int, joint: Int) -> Degrees {
 }
 
 pub fn Grid.pose_at(self, corner: Int) -> Configuration {
+  require corner >= 0
+
+  claim never panics
   claim every joint in 0..@axes.size {
     is_near(result.degrees[joint], @corner_angle(corner, joint))
   }

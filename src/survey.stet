@@ -16,6 +16,13 @@ pub fn survey(space: JointSpace, slice: Slice) -> Findings {
 
   claim identical(result.space, space) and result.slice == slice
 
+  // Each of the slice's cells is judged once, and no other is.
+  claim before CornerTable.judge(_, _, number) {
+    number == slice.start + CornerTable.judge.calls.size
+  }
+
+  claim CornerTable.judge.calls.size == slice.end - slice.start
+
   table = CornerTable(space, slice)
   var cells = List<SingularCell>()
   for number in slice.start..slice.end {
