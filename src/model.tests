@@ -3,6 +3,7 @@ import ./angles { Angle, Configuration }
 import ./arm { Arm, Joint }
 import ./grid { Grid, Step }
 import ./kinematics { Kinematics }
+import ./merge { SingularMap }
 import ./space { JointSpace, SingularCell }
 import ./verdict { Threshold }
 
@@ -82,6 +83,14 @@ pub fn SmallArm.singular_cells(self) -> List<SingularCell> {
   }
 
   cells
+}
+
+// The program proves that a map's cells are in order and inside the grid. A test has to check it.
+pub fn map_of(cell_count: Int, take cells: List<SingularCell>) -> SingularMap {
+  require every at in 1..cells.size { cells[at - 1].number < cells[at].number }
+  require every cell in cells { 0 <= cell.number < cell_count }
+
+  SingularMap(cell_count, cells)
 }
 
 // An elbow arm with cells of every kind: clear, changing sign, below the threshold and cut short.

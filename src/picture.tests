@@ -1,7 +1,7 @@
 import ./angles { Angle }
 import ./arm { Arm, Joint }
 import ./grid { Step }
-import ./merge { SingularMap }
+import ./model
 import ./regions
 
 // The picture of these singular cells, in a grid of one-degree cells.
@@ -12,7 +12,7 @@ fn picture_of(counts: [Int], numbers: [Int], view: View) -> Text {
     SingularCell { number, reason: :changes_sign, corner: 0, smallest: 0.0 }
   })
 
-  found = regions.group(SingularMap(grid.cells.size(), cells), grid.cells)
+  found = regions.group(model.map_of(grid.cells.size(), cells), grid.cells)
   draw(grid, found, view)
 }
 

@@ -1,5 +1,6 @@
 import random
 import ./lattice { Count }
+import ./model
 
 fn cell(number: Int, smallest: F64 = 0.0) -> SingularCell {
   SingularCell { number, reason: :changes_sign, corner: 0, smallest }
@@ -7,7 +8,7 @@ fn cell(number: Int, smallest: F64 = 0.0) -> SingularCell {
 
 fn regions_of(counts: [Count], take cells: List<SingularCell>) -> List<Region> {
   grid = Lattice.of(counts) else panic("it's small")
-  group(SingularMap(grid.size(), cells), grid)
+  group(model.map_of(grid.size(), cells), grid)
 }
 
 fn grouped(counts: [Count], numbers: [Int]) -> List<List<Int>> {

@@ -1,6 +1,6 @@
 import ./arm { Joint }
 import ./grid { Step }
-import ./merge { SingularMap }
+import ./model
 import ./regions
 import ./space { SingularCell }
 
@@ -21,7 +21,7 @@ test "a region's summary has its number, its extent, and the pose and hand at it
     SingularCell { number: 1, reason: :changes_sign, corner: 9, smallest: 0.048 },
   ]
 
-  found = regions.group(SingularMap(2, cells), grid.cells)
+  found = regions.group(model.map_of(2, cells), grid.cells)
   expect region_summary(Kinematics(robot), grid, 7, found[0]) == """
 
     Region 7: 2 cells within [-15, 30] [-22.5, 10] [45, 90]
