@@ -34,6 +34,17 @@ test "a mistake in a joint is refused, with its place" {
     == `"joints[1].max": must have at most 6 digits after the point`
 }
 
+test "distances and angles are accepted up to their limits, on both sides of 0" {
+  sign = each("", "-")
+  fields = `"min":0,"max":5,"length":`
+  expect refusal(with_second_joint(fields + sign + "1e9")) == "accepted"
+  expect refusal(with_second_joint(fields + sign + "1000000001"))
+    == `"joints[1].length": must be from -1e9 to 1e9`
+  expect refusal(with_second_joint(fields + `1,"twist":` + sign + "1000000")) == "accepted"
+  expect refusal(with_second_joint(fields + `1,"twist":` + sign + "1000000.000001"))
+    == `"joints[1].twist": must be from -1000000 to 1000000 degrees`
+}
+
 test "an arm has 2 to 8 joints" {
   count = each(0..=9)
   joints = List<Text>.filled(count, `{"length":1,"min":0,"max":90}`).join(",")

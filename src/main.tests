@@ -124,10 +124,19 @@ test "a step that can't be used is refused" with scenarios {
         == refused("--step takes degrees above 0 and up to 1000000, with at most 6 decimal places")
     }
 
-    expect run_command("elbow.json -s 5,5")
-      == refused("--step takes one size, or one for each joint")
+    for steps in ["5,5", "5,5,5,5"] {
+      expect run_command("elbow.json -s {steps}")
+        == refused("--step takes one size, or one for each joint")
+    }
+
     expect run_command("elbow.json -s 0.000001")
       == refused("that's too many cells to count, so use a larger --step")
+  })
+}
+
+test "a list of steps may have spaces" with scenarios {
+  with_tool(() => {
+    expect run_command(`planar.json -s "90, 60"`) == run_command("planar.json -s 90,60")
   })
 }
 
@@ -146,7 +155,7 @@ test "the picture is over any two of the arm's joints" with scenarios {
     expect run_command("elbow.json -s 45").stdout.contains("Joint 3 (up) against joint 2 (across)")
     expect run_command("elbow.json -s 45 --picture 3 1").stdout
       .contains("Joint 1 (up) against joint 3 (across)")
-    for joints in ["2 2", "0 1", "1 4"] {
+    for joints in ["2 2", "0 1", "1 0", "1 4", "4 1"] {
       expect run_command("elbow.json -s 45 --picture {joints}")
         == refused("--picture takes two different joints of the arm, counted from 1")
     }

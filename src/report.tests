@@ -31,3 +31,21 @@ test "a region's summary has its number, its extent, and the pose and hand at it
 
     """
 }
+
+test distance {
+  -1e-17     => "0"
+  -0.0000126 => "-0.000013"
+  8e9        => "8000000000"
+}
+
+// The lower limit, the upper limit and the step each take a turn at having the most places.
+test "a listed angle keeps all its decimal places" {
+  expect edges_text(Axis { min: -0.25, max: 10, step: 10 }) == ["-0.25", " 9.75", "10.00"]
+  expect edges_text(Axis { min: -10, max: 0.5, step: 10 }) == ["-10.0", "  0.0", "  0.5"]
+  expect edges_text(Axis { min: 99, max: 100, step: 0.999999 })
+    == [" 99.000000", " 99.999999", "100.000000"]
+}
+
+fn edges_text(axis: Axis) -> List<Text> {
+  List.filled_by(axis.cell_count() + 1, n => AngleColumn(axis).text(axis.edge(n)))
+}

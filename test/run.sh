@@ -25,5 +25,10 @@ expect_text out 'Found 2 singular cells in 1 region.'
 expect_exit 2 "$PROGRAM" missing --step 60
 expect_text err 'no such file or folder'
 
+if [ -c /dev/full ]; then
+  expect_exit 2 sh -c '"$PROGRAM" arm.json --step 60 > /dev/full'
+  expect_text err 'the disk is full'
+fi
+
 expect_exit 0 "$PROGRAM" --help
 expect_text out usage
