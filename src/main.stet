@@ -99,8 +99,9 @@ fn run(given: Options) {
     }
   }
 
-  claim before find_regions(space, _) {
-    if given.threshold is some(asked) { space.threshold == asked }
+  claim before sweep.run(space, settings) {
+    (given.threshold is none or given.threshold == space.threshold)
+      and (given.tasks is none or given.tasks == settings.task_count)
   }
 
   claim before print_regions(space, found, _, _) {

@@ -16,6 +16,31 @@ test "the map is the same however the tasks are scheduled" {
   expect map.cells == model.elbow().singular_cells()
 }
 
+// Stands in for the collector. Each second, it answers all the tasks that are waiting for it.
+fn count_waiting_tasks(rounds: Int) -> List<Int> {
+  List.filled_by(rounds, _ => {
+    _ = tasks.sleep(1s)
+    var tickets = List<mailbox.Ticket>()
+    while Collector.try_receive() is some((ticket, _)) { tickets.push(ticket) }
+    for ticket in tickets { Collector.reply(ticket, Receipt {}) }
+    tickets.size
+  })
+}
+
+// The map is the same for any number of tasks, so it can't show whether that number was heeded.
+test "as many tasks work at once as were asked for" {
+  (task_count, expected) = each((1, [1, 1, 1, 1, 1]), (2, [2, 2, 1, 0, 0]), (9, [5, 0, 0, 0, 0]))
+  slicing = Slicing { cell_count: 75, cells_per_slice: 15 }
+  with Collector = mailbox.new() {
+    (counts, _) = tasks.all(
+      () => count_waiting_tasks(5),
+      () => survey_slices(model.elbow().space(), slicing, Settings { task_count }),
+    )
+
+    expect counts == expected
+  }
+}
+
 test "a sweep that's canceled fails, and gives no partial map" {
   _ = tasks.within(0ms, () => {
     _ = tasks.sleep(1ms)
