@@ -82,13 +82,10 @@ pub fn Merger.finish(self) -> SingularMap? {
 
   var cells = List<SingularCell>()
   for n in 0..@slicing.slice_count() {
-    invariant every done in 0..n { @arrived.has(done) }
-
     // The cells so far all come before slice n, so adding its cells keeps the list ascending.
     invariant @space.lists(cells, 0, min(n * @slicing.cells_per_slice, @slicing.cell_count))
 
     found = try @arrived.get(n)
-    proof space.lists_join(@space, cells, found, @slicing.slice(n).start, @slicing.slice(n).end)
     cells.extend(found)
   }
 

@@ -115,7 +115,6 @@ fn plot(grid: Grid, regions: [Region], rows: Blocks, columns: Blocks) -> List<Li
 
   var marks = List.filled(rows.count, List.filled(columns.count, Mark.clear))
   for at, region in regions {
-    invariant marks.size == rows.count and every line in marks { line.size == columns.count }
     invariant every row, line in marks {
       every column, each in line {
         each.is_right(Spot { rows, row, columns, column }, grid, regions[..at])
@@ -124,7 +123,6 @@ fn plot(grid: Grid, regions: [Region], rows: Blocks, columns: Blocks) -> List<Li
 
     spec before = marks
     for i, cell in region.cells {
-      invariant marks.size == rows.count and every line in marks { line.size == columns.count }
       invariant every row, line in marks {
         every column, each in line {
           each

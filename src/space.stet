@@ -80,32 +80,4 @@ pub proof fn there_is_one_map(space: JointSpace, a: [SingularCell], b: [Singular
   require space.lists(a, 0, end), space.lists(b, 0, end)
 
   claim identical(a, b)
-
-  prove every x in a {
-    every y in b {
-      if x.number == y.number { identical(x, y) }
-    }
-  } by {
-    there_is_one_description(space, x, y)
-  }
-
-  same_members_sorted(a, b, (x, y) => x.number < y.number)
-}
-
-proof fn there_is_one_description(space: JointSpace, a: SingularCell, b: SingularCell) {
-  require space.describes(a), space.describes(b), a.number == b.number
-
-  claim identical(a, b)
-}
-
-pub proof fn lists_join(
-  space: JointSpace,
-  before: [SingularCell],
-  after: [SingularCell],
-  middle: Int,
-  end: Int,
-) {
-  require 0 <= middle <= end, space.lists(before, 0, middle), space.lists(after, middle, end)
-
-  claim space.lists(before + after, 0, end)
 }

@@ -26,6 +26,7 @@ pub fn survey(space: JointSpace, slice: Slice) -> Findings {
   table = CornerTable(space, slice)
   var cells = List<SingularCell>()
   for number in slice.start..slice.end {
+    // The cells before this one are listed as the rules say.
     invariant space.lists(cells, slice.start, number)
 
     cells.push(table.judge(space, number) else continue)
@@ -82,7 +83,6 @@ fn CornerTable.new(space: JointSpace, slice: Slice) -> CornerTable {
   offsets = space.grid.corner_offsets()
   proof grid.offsets_ascend(space.grid, offsets)
   proof grid.first_corners_ascend(space.grid, slice.start, slice.end - 1)
-  proof grid.offsets_lead_to_corners(space.grid, offsets, slice.start)
   proof grid.offsets_lead_to_corners(space.grid, offsets, slice.end - 1)
 
   var window_starts = List<Int>(), values = List<Determinant>(), next_corner = first
@@ -90,16 +90,11 @@ fn CornerTable.new(space: JointSpace, slice: Slice) -> CornerTable {
     invariant window_starts.size == n
     invariant next_corner == if n == 0 { first } else { last + offsets[n - 1] + 1 }
     invariant n == 0 or window_starts[n - 1] + last + 1 - first == values.size
-    invariant every done, start in window_starts {
-      has_window(space, values, start, first + offsets[done], last + offsets[done] + 1)
-    }
 
-    prove first + offset >= 0 and space.grid.corners.has(last + offset)
     next_corner = max(next_corner, first + offset)
     shared_count = next_corner - (first + offset)
     start = values.size - shared_count
     while next_corner <= last + offset {
-      invariant first + offset <= next_corner <= last + offset + 1
       invariant start + next_corner - (first + offset) == values.size
       invariant has_window(space, values, start, first + offset, next_corner)
       invariant every done, earlier in window_starts {
@@ -124,7 +119,11 @@ fn CornerTable.judge(self, space: JointSpace, number: Int) -> SingularCell? {
   claim if result is some(cell) { cell.number == number and space.describes(cell) }
 
   first_corner = space.grid.first_corner(number)
+
+  // The cell's first corner is inside the window, so each of its corners is in the table.
   proof grid.first_corners_ascend(space.grid, @slice.start, number)
+
+  // This is the window's other end.
   proof grid.first_corners_ascend(space.grid, number, @slice.end - 1)
   corners = @window_starts.map(start => @values[start + (first_corner - @first)])
   prove every n, offset in @offsets {

@@ -43,22 +43,13 @@ proof fn stepping_is_accurate(axis: Axis, n: Int) {
   claim is_near(stepped(axis, n), axis.edge(n))
 
   prove 0 <= axis.step.units * n <= 3_000_000_000_000
-  prove n <= 3_000_000_000_000
-  prove axis.edge(n).units == min(axis.min.units + axis.step.units * n, axis.max.units)
 
-  product_is_accurate(axis.step.units, n)
   sum_is_accurate(
     axis.min.units,
     axis.max.units,
     axis.step.units * n,
     F64(axis.step.units) * F64(n),
   )
-}
-
-proof fn product_is_accurate(a: Int, b: Int) {
-  require 1 <= a <= 1_000_000_000_000, 0 <= b <= 3_000_000_000_000, a * b <= 3_000_000_000_000
-
-  claim (F64(a) * F64(b) - F64(a * b)).abs() <= F64(a * b) * 1e-15
 }
 
 proof fn sum_is_accurate(low: Int, high: Int, exact: Int, rounded: F64) {

@@ -18,7 +18,7 @@ proof fn label_picks_cells(map: SingularMap, all_labels: [Size], label: Int) {
   }
 }
 
-// Whether a region has just those of the map's cells that have the label of its first.
+// Whether a region has just those of the map's cells that have this label.
 spec fn has_one_label(region: Region, map: SingularMap, all_labels: [Size], label: Int) -> Bool {
   all_labels.size == map.cells.size
     and is_labeled(region.cells, map, all_labels, label)
