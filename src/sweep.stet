@@ -51,6 +51,8 @@ fn collect(space: JointSpace, slicing: Slicing) -> SingularMap {
   var merger = Merger(space, slicing)
   for _ in 0..slicing.slice_count() {
     (ticket, delivery) = mailbox.receive(Collector) else fail Interrupted {}
+
+    // allow(slow-guard): comparing two joint spaces loops over at most 8 joints, once a slice.
     merger.add(delivery.slice_number, delivery.findings)
     Collector.reply(ticket, Receipt {})
   }
