@@ -41,24 +41,38 @@ cells, and the report warns of that. So for a six-axis arm, it's best to describ
 joints, with the wrist's center as the hand. Any sweep can miss what happens between corners.
 
 ## What's proved, and what's tested
-Proved, for every call that returns:
-- Given the determinants at its corners, a cell is marked exactly when two differ in sign or one is
-  below the threshold, and the smallest magnitude among them is found.
-- Each joint's cells run from limit to limit with no gap or overlap. Each cell of the grid has
-  exactly one number, and is in exactly one slice. A slice's findings are just its marked cells.
-- The same findings merge into the same map in any order. There's no map while a slice is missing,
-  and a map has no cell twice and none outside the grid.
-- Cells that share a face are in the same region, and no region has a part that shares no face with
-  the rest. A region's smallest determinant is the smallest of its cells'.
-- No block of the picture that holds a singular cell is marked clear.
+The proofs run from the arm that was read to the regions that are handed over to be printed. They
+take the arm's determinant at a pose as given, and say nothing of a run that fails or panics.
+src/space.stet states the rules for a cell, and `find_regions` in src/main.stet those for regions.
 
-Checked at run time: no slice is merged twice, and every determinant is finite.
+Proved:
+- Each joint's cells run from limit to limit with no gap or overlap. Each cell of the grid has
+  exactly one number, is in exactly one slice, and is judged once when that slice is swept.
+- The regions hold just the cells within the limits whose determinant changes sign between two of
+  their own corners, or is below the threshold at one. Each cell has the right reason, and its own
+  smallest determinant. The pose that's used for a corner is within 1e-8 degrees of the exact one.
+- The map of singular cells is the same for any number of tasks, any size of slice and any order of
+  arrival.
+- No cell is in two regions, or twice in one. Cells that share a face are in the same region, and no
+  region has a part that shares no face with the rest. The largest region comes first, and ties are
+  in grid order.
+- A region's smallest determinant is the smallest at any of its corners, and is the one at the
+  corner that's named.
+- Each region is handed over to be printed once, in order, with the number that the picture uses.
+- A block of the picture is marked clear if it has no singular cell, with a region's number if it
+  has cells of just that region, and otherwise as having several. The angle that's worked out for a
+  row's label is the one at which its cells start.
+
+Checked at run time, by a panic: every determinant is finite, and each slice that reaches the
+collector is one of this sweep's and hasn't come before. The proof about the map relies on those
+checks, since it can't see through the mailbox.
 
 Only tested:
-- The hand's position, the Jacobian and the determinant, against textbook formulas and a geometric
-  model.
-- That each cell is judged on its own corners' determinants however the grid is sliced, that its
-  smallest is recorded with it, and that the tasks deliver every slice. So it's tested, against a
-  plain sweep and on real threads, that the number of tasks doesn't change the report.
-- That no region is listed twice, reading the description and options, and turning the regions and
-  the picture's marks into text.
+- The hand's position, the Jacobian and the determinant, against textbook formulas and geometric
+  models.
+- That a sweep finishes, with as many tasks at once as were asked for. It's run under simulated
+  schedules and on real threads.
+- Reading the description and the options, the default threshold, and what's refused.
+- All of the text: the totals, each region's extent, pose and hand, each cell's line, how numbers
+  are written, and the picture's choice of joints, symbols and layout. test/whole_report.py compares
+  every line with a separate model's, for chosen arms and random ones.
