@@ -1,3 +1,7 @@
+import ./angles { Angle }
+import ./arm { Arm, Joint }
+import ./grid { Grid, Step }
+import ./kinematics { Kinematics }
 import ./model { SmallArm }
 
 fn sweep(small: SmallArm, task_count: Count, cells_per_slice: Count) -> SingularMap {
@@ -46,4 +50,22 @@ test "a sweep that's canceled fails, and gives no partial map" {
     _ = tasks.sleep(1ms)
     expect sweep(model.elbow(), 3, 16) fails Interrupted {}
   })
+}
+
+// These give from a thousand cells to nearly as many as can be counted.
+type ManyCells = Int where 10 <= it <= 1_000_000
+
+test "a sweep of any size runs in little memory until it's canceled" (
+  cell_counts: [ManyCells; 3],
+  task_count: Few,
+) {
+  robot = Arm { joints: cell_counts.map(count => Joint { length: 1.0, min: 0, max: Angle(count) }) }
+  grid = Grid.of(robot, cell_counts.map(_ => Step(1))) else panic("they can be counted")
+  space = JointSpace { arm: Kinematics(robot), grid, threshold: 1.0 }
+  expect tasks.isolated(limits: tasks.Limits { memory: 16 << 20 }, () => {
+    tasks.cancel_when(
+      () => run(space, Settings { task_count, cells_per_slice: 1 }),
+      () => for _ in 0..20 { _ = tasks.yield_now() },
+    )
+  }) fails Interrupted {}
 }
