@@ -60,14 +60,23 @@ fn collect(space: JointSpace, slicing: Slicing) -> SingularMap {
   merger.finish() else panic("as many different slices arrived as there are")
 }
 
+// The slices are dealt out to the tasks in turn. A task for each slice would take memory for all of
+// them at the start, even if only a few ran at once.
 fn survey_slices(space: JointSpace, slicing: Slicing, settings: Settings) {
-  tasks.each_index(slicing.slice_count(), max_tasks: settings.task_count, slice_number => {
-    slice = slicing.slice(slice_number)
-
-    // Tasks share one core, so each hands its arithmetic to a thread.
-    findings = cores.compute(() => survey.survey(space, slice)) else fail Interrupted {}
-
-    // A call fails only if this task or the collector has been canceled.
-    _ = mailbox.call(Collector, Delivery { slice_number, findings }) catch _ { fail Interrupted {} }
+  task_count = min(settings.task_count, slicing.slice_count())
+  tasks.each_index(task_count, first => {
+    for slice_number in first..slicing.slice_count() by task_count {
+      deliver(space, slicing, slice_number)
+    }
   })
+}
+
+fn deliver(space: JointSpace, slicing: Slicing, slice_number: Int) {
+  slice = slicing.slice(slice_number)
+
+  // Tasks share one core, so each hands its arithmetic to a thread.
+  findings = cores.compute(() => survey.survey(space, slice)) else fail Interrupted {}
+
+  // A call fails only if this task or the collector has been canceled.
+  _ = mailbox.call(Collector, Delivery { slice_number, findings }) catch _ { fail Interrupted {} }
 }
