@@ -169,3 +169,23 @@ test "a reader that goes away ends the tool with 141" with scenarios {
     expect process.wait_for_exit(1m) == 141
   })
 }
+
+// The first two axes are both upright, so the column's height can be either joint's offset.
+test "a column under the arm doesn't change which cells are found" with scenarios {
+  boom = `
+    {"joints": [
+      {"length": 0.3, "offset": FIRST, "min": -150, "max": 150},
+      {"length": 0.2, "offset": SECOND, "twist": 90, "min": -150, "max": 150},
+      {"length": 0.1, "min": -150, "max": 150}
+    ]}
+    `
+  with_tool(() => {
+    for (first, second) in [("0", "0"), ("1", "0"), ("0", "1")] {
+      scenarios.write_file("boom.json", boom.replace("FIRST", first).replace("SECOND", second))
+      expect run_command("boom.json -s 360,10,10 --brief").stdout.lines()[5..7] == [
+        "Sweeping 900 cells with a threshold of 0.000216.",
+        "Found 180 singular cells in 1 region.",
+      ]
+    }
+  })
+}
