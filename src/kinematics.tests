@@ -93,3 +93,29 @@ test "with spare joints, the determinant's square is that of J times its transpo
   found = Kinematics(arm).determinant(pose_of(posed.map(each => each.angle)))
   expect (found * found).is_near(x.cross(y).dot(z), 1e-5)
 }
+
+// A link between two parallel axes can slide along them, and the hand stays where it is.
+type Quarters = Int where -4 <= it <= 4
+data Sliding { length: Span, offset: Span, twist: Quarters, slide: Span, angle: Whole }
+type SlidingArm = List<Sliding> where 2 <= it.size <= 8
+
+test "descriptions that have the same determinants have the same scale" (
+  links: SlidingArm,
+  lift: Span,
+) {
+  joints = links.map(link => {
+    Joint { ..joint(F64(link.length), Angle(90 * link.twist)), offset: F64(link.offset) }
+  })
+
+  var moved = copy joints
+  moved[0].offset += F64(lift)
+  for at, link in links[..links.size - 1] {
+    if link.twist % 2 != 0 { continue }
+    moved[at].offset += F64(link.slide)
+    moved[at + 1].offset -= F64(link.slide) * cos(90 * link.twist)
+  }
+
+  pose = links.map(link => Int(link.angle))
+  expect determinant_of(moved, pose).is_near(determinant_of(joints, pose), 1e-8)
+  expect Arm { joints: moved }.determinant_scale() == Arm { joints }.determinant_scale()
+}
