@@ -30,6 +30,9 @@
 - A joint's `min` has to be below its `max`, and a name that the description doesn't have is refused.
 - The threshold has to be above 0, so that a corner whose determinant is exactly 0 marks its cells.
   An arm with no reach has no default threshold.
+- The default threshold is the same for any description of one arm. For its reach, each run of
+  joints with parallel axes counts as one straight link, with their lengths added up and their net
+  offset. An offset along the first axis only lifts the hand, so it's left out.
 - Determinants are per radian, though angles are given in degrees.
 - A grid whose corners can't be counted in 63 bits is refused. Any other is swept, however long that
   takes, and its size is printed first.

@@ -17,6 +17,8 @@ pub data Joint {
 
 pub Joint is Json
 
+fn Joint.is_parallel_to_next(self) -> Bool { @twist % 180 == 0 }
+
 pub type Joints = List<Joint> where 2 <= it.size <= max_joints, "must list 2 to 8 joints"
 
 pub data Arm { joints: Joints }
@@ -31,7 +33,7 @@ pub fn parse(description: [u8]) -> Arm {
 // Whether all the axes are parallel, so that the hand never leaves one plane. The last twist
 // only turns the hand.
 pub fn Arm.is_planar(self) -> Bool {
-  @joints[..@joints.size - 1].all(joint => joint.twist % 180 == 0)
+  @joints[..@joints.size - 1].all(joint => joint.is_parallel_to_next())
 }
 
 // How many directions the hand ought to be able to move in.
@@ -44,12 +46,26 @@ pub fn Arm.has_signed_determinant(self) -> Bool { @joints.size == @direction_cou
 
 // A length to the power that a determinant's units have, so that a threshold which is a fraction of
 // it marks the same cells whether the arm is measured in meters or millimeters.
-pub fn Arm.determinant_scale(self) -> F64 {
-  var reach = 0.0
+pub fn Arm.determinant_scale(self) -> F64 { @reach().powi(min(@joints.size, @direction_count())) }
+
+// Each run of joints with parallel axes counts as one link. Only the sum of its offsets matters,
+// since a description may share that among its joints in any way.
+fn Arm.reach(self) -> F64 {
+  var reach = 0.0, length = 0.0, offset = 0.0, is_first_run = true
   for at, joint in @joints {
-    // An offset along the first axis, or one that's parallel to all of them, only lifts the hand.
-    reach += joint.length.hypot(if at == 0 or @is_planar() { 0.0 } else { joint.offset })
+    length += joint.length.abs()
+    offset += joint.offset
+    if at < @joints.size - 1 and joint.is_parallel_to_next() {
+      if joint.twist % 360 != 0 { offset = -offset }  // The next axis points the other way.
+      continue
+    }
+
+    // An offset along the first axis only lifts the hand.
+    reach += if is_first_run { length } else { length.hypot(offset) }
+    length = 0.0
+    offset = 0.0
+    is_first_run = false
   }
 
-  reach.powi(min(@joints.size, @direction_count()))
+  reach
 }

@@ -69,4 +69,7 @@ test "a determinant's scale is the arm's reach, squared or cubed" {
   expect Arm { joints: [link, link] }.determinant_scale() == 36.0
   expect Arm { joints: [base, link] }.determinant_scale() == 25.0
   expect Arm { joints: [base, link, link] }.determinant_scale() == 1000.0
+
+  // The last axis points the other way, so the two offsets cancel.
+  expect Arm { joints: [base, Joint { ..link, twist: 180 }, link] }.determinant_scale() == 216.0
 }

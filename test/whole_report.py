@@ -52,9 +52,18 @@ class Arm:
     def __init__(self, joints):
         self.joints = joints
         self.directions = 2 if all(j["twist"] % 180 == 0 for j in joints[:-1]) else 3
-        offsets = [0] + [j["offset"] * (self.directions == 3) for j in joints[1:]]
-        reach = sum(map(math.hypot, [j["length"] for j in joints], offsets))
-        self.scale = reach ** min(len(joints), self.directions)
+        self.scale = self.reach() ** min(len(joints), self.directions)
+
+    def reach(self):
+        """Stretches out each run of parallel axes, and leaves out the height of the first."""
+        bends = itertools.accumulate((j["twist"] % 180 != 0 for j in self.joints), initial=0)
+        total = 0
+        for bend, pairs in itertools.groupby(zip(bends, self.joints), key=lambda pair: pair[0]):
+            run = [joint for _, joint in pairs]
+            twists = itertools.accumulate((j["twist"] for j in run), initial=0)
+            height = sum(j["offset"] * math.cos(math.radians(t)) for j, t in zip(run, twists))
+            total += math.hypot(sum(abs(j["length"]) for j in run), height if bend else 0)
+        return total
 
     def hand(self, pose):
         """Returns the hand's position, and the Jacobian's columns."""
