@@ -189,3 +189,13 @@ test "a column under the arm doesn't change which cells are found" with scenario
     }
   })
 }
+
+// Joint 2's cells are 50, 50, 50 and 5 degrees wide. In the row from 15 to 65, the singular one
+// runs from 55 to 105, which is from 65% to 97% of the way across.
+test "a last cell that's cut short doesn't push the others out of place" with scenarios {
+  with_tool(() => {
+    expect run_command("elbow.json -s 50 --brief").stdout
+      .lines()
+      .has("  15 |{".".repeat(32)}{"1".repeat(16)}..|")
+  })
+}
