@@ -7,7 +7,10 @@ import ./regions
 // The picture of these singular cells, in a grid of one-degree cells.
 fn picture_of(counts: [Int], numbers: [Int], view: View) -> Text {
   arm = Arm { joints: counts.map(count => Joint { length: 1.0, min: 0, max: Angle(count) }) }
-  grid = Grid.of(arm, counts.map(_ => Step(1))) else panic("it's small")
+  picture_in(Grid.of(arm, counts.map(_ => Step(1))) else panic("it's small"), numbers, view)
+}
+
+fn picture_in(grid: Grid, numbers: [Int], view: View) -> Text {
   cells = numbers.map(number => {
     SingularCell { number, reason: :changes_sign, corner: 0, smallest: 0.0 }
   })
@@ -63,4 +66,24 @@ test "one singular cell always shows, near its place in the picture" (
   column = rows[row].find('1') else panic("it was counted")
   expect (row - number / wide % high * rows.size / high).abs() <= 1
   expect (column - number % wide * rows[row].size / wide).abs() <= 1
+}
+
+// This reads the picture as a user has to, in proportion between the labels at its two ends.
+test "a singular cell is drawn over its own angles, to within a character" (
+  range: Side,
+  step: Side,
+  pick: Size,
+) {
+  joint = Joint { length: 1.0, min: 0, max: Angle(range) }
+  grid = Grid.of(Arm { joints: [joint, joint] }, [Step(step), Step(range)]) else panic("it's small")
+  cell = pick % grid.cells.size()
+  picture = picture_in(grid, [cell], first_two)
+  row = picture.split('|').get(1) else panic("there's a row")
+
+  start = row.find('1') else panic("the cell is drawn")
+  end = start + row.count("1")
+  low = F64(cell * step * row.size) / F64(range)
+  high = F64(min((cell + 1) * step, range) * row.size) / F64(range)
+  expect F64(start) <= low + 1.0 and high - 1.0 <= F64(end)
+  expect F64(end - start) <= high - low + 1.0
 }
