@@ -41,4 +41,4 @@
   first such corner is reported.
 - A cell that both changes sign and is below the threshold is listed as below the threshold.
 - The picture has at most 64 by 24 blocks, and looks through all the other joints. A row's label is
-  the angle at which it starts.
+  the angle at which it starts. Across, the picture is to scale, to within a character.

@@ -59,6 +59,18 @@ fn Blocks.start(self, block: Int) -> Degrees {
   @axis.edge(block * @cells_each)
 }
 
+fn Blocks.extent(self, block: Int) -> Degrees {
+  end = if block + 1 == @count { @axis.max } else { @start(block + 1) }
+  end - @start(block)
+}
+
+// How many characters each column takes. Only the picture's ends are labeled, so a last block
+// that's cut short has to be narrower, or the others would be drawn at the wrong angles.
+fn Blocks.widths(self) -> List<Int> {
+  full_width = max_columns / @count
+  List.filled_by(@count, block => (full_width * @extent(block).units).ceil_div(@extent(0).units))
+}
+
 spec fn Blocks.block_of(self, grid: Grid, cell: Int) -> Int {
   grid.cells.place_of(cell, @joint) / @cells_each
 }
@@ -161,21 +173,21 @@ fn plot(grid: Grid, regions: [Region], rows: Blocks, columns: Blocks) -> List<Li
 pub fn draw(grid: Grid, regions: [Region], view: View) -> Text {
   rows = Blocks(grid, view.up, max_rows)
   columns = Blocks(grid, view.across, max_columns)
-  column_width = max_columns / columns.count
-  width = columns.count * column_width
+  widths = columns.widths()
 
   // A row's label is the angle at which it starts, so the upper limit goes above the top row.
   labels = List.filled_by(rows.count, row => report.degrees(rows.start(row)))
   top = report.degrees(rows.axis.max)
   var margin = top.size
   for label in labels { margin = max(margin, label.size) }
-  border = "+{"-".repeat(width)}+"
+  border = "+{"-".repeat(widths.sum())}+"
 
   var text = "\nJoint {view.up + 1} (up) against joint {view.across + 1} (across)\n"
   text.add("{top.pad_start(margin)} {border}\n")
   marks = plot(grid, regions, rows, columns)
   for row, label in reverse labels {
-    symbols = marks[row].map(mark => mark.symbol().repeat(column_width)).join("")
+    var symbols = ""
+    for column, mark in marks[row] { symbols.add(mark.symbol().repeat(widths[column])) }
     text.add("{label.pad_start(margin)} |{symbols}|\n")
   }
 

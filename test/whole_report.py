@@ -216,12 +216,16 @@ def check_picture(lines, model, regions, across, up):
 
     top = plain(model.edges[up][-1])
     labels = [plain(model.edges[up][row.start]) for row in rows]
-    margin, width = max(map(len, [top, *labels])), 64 // len(columns)
-    border = f"+{'-' * width * len(columns)}+"
+    margin = max(map(len, [top, *labels]))
+    ends = [model.edges[across][column.start] for column in columns] + [model.edges[across][-1]]
+    sizes = [end - start for start, end in zip(ends, ends[1:])]
+    widths = [math.ceil(64 // len(columns) * size / sizes[0]) for size in sizes]
+    border = f"+{'-' * sum(widths)}+"
     lines.expect("", f"Joint {up + 1} (up) against joint {across + 1} (across)")
     lines.expect(f"{top:>{margin}} {border}")
     for row, label in reversed(list(zip(rows, labels))):
-        lines.expect(f"{label:>{margin}} |{''.join(symbol(row, c) * width for c in columns)}|")
+        symbols = "".join(symbol(row, column) * width for column, width in zip(columns, widths))
+        lines.expect(f"{label:>{margin}} |{symbols}|")
 
     left, right = plain(model.edges[across][0]), plain(model.edges[across][-1])
     lines.expect(f"{'':{margin}} {border}")
