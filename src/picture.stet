@@ -171,6 +171,15 @@ fn plot(grid: Grid, regions: [Region], rows: Blocks, columns: Blocks) -> List<Li
 }
 
 pub fn draw(grid: Grid, regions: [Region], view: View) -> Text {
+  // The marks are those of all the regions, over the two joints that were asked for.
+  claim plot.calls.size == 1
+  claim before plot(plotted_grid, plotted, up, across) {
+    identical(plotted_grid, grid)
+      and identical(plotted, regions)
+      and (up.joint, up.axis) == (view.up, grid.axes[view.up])
+      and (across.joint, across.axis) == (view.across, grid.axes[view.across])
+  }
+
   rows = Blocks(grid, view.up, max_rows)
   columns = Blocks(grid, view.across, max_columns)
   widths = columns.widths()
