@@ -5,7 +5,12 @@
   directions, or two if all the joints' axes are parallel. With as many joints as directions, it's
   the ordinary determinant. With any other number, we use the product of the Jacobian's singular
   values. That has no sign, so only the threshold can mark a cell, and a singular pose between
-  corners can be missed. The report warns of this.
+  corners can be missed. The report warns of this. A measured twist of 0.01 is enough: with that on
+  its first joint, examples/planar.json at `--step 4` finds nothing where the elbow is straight.
+  Should nearly parallel axes count as parallel?
+- **Does a cell's "smallest magnitude" include its inside?** We look only at corners. So a cell that
+  two singular surfaces cross can be called clear, with no warning, as an elbow's cell from -30 to
+  210 degrees is. Should a coarse step bring a warning?
 - **Should the hand's orientation count?** The spec names only its position, so a wrist that loses
   a direction of turning isn't found.
 - **Do a joint's two ends meet if it turns a full circle?** We say no: a joint can't pass its limit,

@@ -21,7 +21,8 @@ It exits with 0 whether or not it finds singular cells, and with 2 if an option 
 can't be used, or the report can't be written.
 
 The first joint never changes the determinant, so a step of 360 for it saves time. On four cores,
-500 million cells of a three-joint arm take about a minute. Each singular cell takes about 60 bytes.
+500 million cells of a three-joint arm take about a minute. Each singular cell takes about 60 bytes,
+and a long sweep takes a megabyte or two more each minute.
 
 ## Describing an arm
 A description is JSON with a list of 2 to 8 turning `joints`, from the base outward, in standard
@@ -39,6 +40,10 @@ Only the hand's position counts, and not its orientation. The determinant has a 
 arm with two joints, or any other with three. With a different number, only the threshold marks
 cells, and the report warns of that. So for a six-axis arm, it's best to describe the first three
 joints, with the wrist's center as the hand. Any sweep can miss what happens between corners.
+
+Copying the first three rows of a six-axis table leaves out the forearm, which is usually the fourth
+row's offset, *d₄*. So give joint 3 a `length` of √(*a₃*² + *d₄*²), and add atan2(*d₄*, *a₃*) to its
+`angle_offset` if its twist is -90, or subtract that if it's 90.
 
 ## What's proved, and what's tested
 The proofs run from the arm that was read to the regions that are handed over to be printed. They
@@ -72,7 +77,8 @@ Only tested:
   models.
 - That a sweep finishes, with as many tasks at once as were asked for. It's run under simulated
   schedules and on real threads.
+- That a sweep of any size starts in little memory.
 - Reading the description and the options, the default threshold, and what's refused.
 - All of the text: the totals, each region's extent, pose and hand, each cell's line, how numbers
-  are written, and the picture's choice of joints, symbols and layout. test/whole_report.py compares
-  every line with a separate model's, for chosen arms and random ones.
+  are written, and the picture's symbols and layout, including that it's to scale.
+  test/whole_report.py compares every line with a separate model's, for chosen arms and random ones.
