@@ -1,34 +1,33 @@
 # Notes
 
 ## Open questions about the spec
-- **What is the determinant when the Jacobian isn't square?** The hand's position has three
-  directions, or two if all the joints' axes are parallel. With as many joints as directions, it's
-  the ordinary determinant. With any other number, we use the product of the Jacobian's singular
-  values. That has no sign, so only the threshold can mark a cell, and a singular pose between
-  corners can be missed. The report warns of this. A measured twist of 0.01 is enough: with that on
-  its first joint, examples/planar.json at `--step 4` finds nothing where the elbow is straight.
-  Should nearly parallel axes count as parallel?
-- **Does a cell's "smallest magnitude" include its inside?** We look only at corners. So a cell that
-  two singular surfaces cross can be called clear, with no warning, as an elbow's cell from -30 to
-  210 degrees is. Should a coarse step bring a warning?
-- **Should the hand's orientation count?** The spec names only its position, so a wrist that loses
-  a direction of turning isn't found.
-- **Do a joint's two ends meet if it turns a full circle?** We say no: a joint can't pass its limit,
-  so the cells at -180 and 180 degrees share no face.
-- **Is a "joint offset" a distance or an angle?** A description can give both.
-- **Is the "smallest determinant" the most negative one?** We take it as the smallest magnitude.
+None.
 
 ## Rules that must always hold
 1. A cell is marked singular if, and only if, the determinant changes sign between two of its
    corners, or its smallest magnitude at a corner is below the threshold.
 2. I get the same map however many tasks I use, and whatever order their slices finish in.
 3. Every cell inside my joint limits is evaluated exactly once, and no cell reaches outside them.
+   A joint that I hold has just one cell, from its angle to its angle.
 4. Two cells are in one region if, and only if, a chain of singular cells that share faces joins
    them. Touching at an edge or a corner isn't enough.
 5. The smallest determinant that's reported for a region is the smallest at any of its corners.
 6. The picture never shows a part of joint space as clear if it has a singular cell.
+7. With `--orientation`, changing the tool (the last joint's length, offset or twist) changes nothing
+   in the report but the hand's position.
+8. A held joint is at exactly my angle in every pose that's judged, and each such pose has the
+   determinant that it has with nothing held. All the other rules hold with joints held.
 
 ## Other rules
+- The hand has three directions, or two if the arm is planar. With `--orientation` it has six, or
+  three, and an arm with fewer joints than that is refused.
+- An arm is planar only if all its axes are exactly parallel. A twist of 0.01 is enough to end that.
+- With as many joints as directions, the determinant is the ordinary one. With any other number, it's
+  the product of the Jacobian's singular values, which has no sign, and the report warns of that.
+- Only a cell's corners are judged, and a coarse step brings no warning. So a cell that two singular
+  surfaces cross can be called clear, as an elbow's cell from -30 to 210 degrees is.
+- A joint's two ends don't meet, so the cells at -180 and 180 degrees share no face.
+- The "smallest determinant" is the one with the smallest magnitude.
 - Cells start at a joint's lower limit, and the last is cut short at its upper one.
 - Angles and steps have at most 6 decimal places, and are within a million degrees of 0. Distances
   are within 1e9 of 0. Anything else is refused, never rounded.
@@ -38,6 +37,13 @@
 - The default threshold is the same for any description of one arm. For its reach, each run of
   joints with parallel axes counts as one straight link, with their lengths added up and their net
   offset. An offset along the first axis only lifts the hand, so it's left out.
+- With `--orientation`, the reach ends at the last joint's axis. It leaves out the last length, and
+  all the offsets in the last run of parallel axes.
+- A held joint still counts in the Jacobian, the warning and the default threshold. Its `--step` has
+  to be valid, and changes nothing. Its angle is written with just the decimal places that it needs.
+- `--hold` is refused for a joint that the arm doesn't have or that's held twice, for an angle outside
+  the joint's limits, and if fewer than two joints are left. So is a `--picture` of a held joint.
+- If `--hold` is given more than once, its lists are joined, so that no hold is silently dropped.
 - Determinants are per radian, though angles are given in degrees.
 - A grid whose corners can't be counted in 63 bits is refused. Any other is swept, however long that
   takes, and its size is printed first.
