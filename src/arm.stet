@@ -36,17 +36,27 @@ pub fn Arm.is_planar(self) -> Bool {
   @joints[..@joints.size - 1].all(joint => joint.is_parallel_to_next())
 }
 
-// How many directions the hand ought to be able to move in.
-pub fn Arm.direction_count(self) -> Int {
-  if @is_planar() { 2 } else { 3 }
+// Which of the hand's motions count.
+pub type Motion = moving | moving_and_turning
+
+// How many directions the hand ought to be able to move and turn in.
+pub fn Arm.direction_count(self, motion: Motion) -> Int {
+  match motion {
+    :moving => if @is_planar() { 2 } else { 3 }
+    :moving_and_turning => if @is_planar() { 3 } else { 6 }
+  }
 }
 
 // Whether the Jacobian is square. If it isn't, the determinant is never negative.
-pub fn Arm.has_signed_determinant(self) -> Bool { @joints.size == @direction_count() }
+pub fn Arm.has_signed_determinant(self, motion: Motion) -> Bool {
+  @joints.size == @direction_count(motion)
+}
 
 // A length to the power that a determinant's units have, so that a threshold which is a fraction of
 // it marks the same cells whether the arm is measured in meters or millimeters.
-pub fn Arm.determinant_scale(self) -> F64 { @reach().powi(min(@joints.size, @direction_count())) }
+pub fn Arm.determinant_scale(self) -> F64 {
+  @reach().powi(min(@joints.size, @direction_count(:moving)))
+}
 
 // Each run of joints with parallel axes counts as one link. Only the sum of its offsets matters,
 // since a description may share that among its joints in any way.

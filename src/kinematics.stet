@@ -1,8 +1,8 @@
 // Where the hand is, and how it moves as each joint turns.
 import vectors { Vec3, vec3 }
-import extra/dual { Dual }
+import extra/dual { Dual, Elementary }
 import ./angles { Configuration, max_joints }
-import ./arm { Arm }
+import ./arm { Arm, Motion }
 
 // A number, with its derivative with respect to each joint's angle in radians.
 type Tracked = Dual<F64, max_joints>
@@ -16,10 +16,16 @@ fn Link.bits(self) -> [u64; 4] {
 }
 
 // An arm, with all that doesn't depend on its pose worked out once.
-pub type Kinematics { links: List<Link>, angle_offsets: Configuration, is_planar: Bool }
-  where links.size <= max_joints
+pub type Kinematics {
+  links: List<Link>,
+  angle_offsets: Configuration,
+  is_planar: Bool,
+  motion: Motion,
+} where links.size <= max_joints
 
-pub fn Kinematics.new(arm: Arm) -> Kinematics {
+pub fn Kinematics.new(arm: Arm, motion: Motion) -> Kinematics {
+  require motion is :moving or arm.joints.size >= arm.direction_count(motion)
+
   links = arm.joints.map(joint => {
     twist = F64(joint.twist).to_radians()
     Link {
@@ -34,6 +40,7 @@ pub fn Kinematics.new(arm: Arm) -> Kinematics {
     links,
     angle_offsets: Configuration.of(arm.joints, joint => F64(joint.angle_offset)),
     is_planar: arm.is_planar(),
+    motion,
   }
 }
 
@@ -42,6 +49,7 @@ pub fn Kinematics.is_identical(self, other: Kinematics) -> Bool {
     and (every joint, link in @links { link.bits() == other.links[joint].bits() })
     and @angle_offsets.is_identical(other.angle_offsets)
     and @is_planar == other.is_planar
+    and @motion == other.motion
 }
 
 // The hand's position, and the Jacobian's column for each joint: the hand's velocity when that
@@ -72,6 +80,15 @@ pub fn Kinematics.hand(self, pose: Configuration) -> Hand {
 // If the Jacobian isn't square, this is the product of its singular values, which is never
 // negative. Like a determinant, that's 0 exactly where the Jacobian loses rank.
 pub fn Kinematics.determinant(self, pose: Configuration) -> F64 {
+  match @motion {
+    :moving => @moving_determinant(pose)
+    :moving_and_turning => {
+      turning_determinant(@links[..@links.size - 1], pose + @angle_offsets, @is_planar)
+    }
+  }
+}
+
+fn Kinematics.moving_determinant(self, pose: Configuration) -> F64 {
   hand = @hand(pose)
   match hand.jacobian[..@links.size] {
     [a, b] => if @is_planar { a.cross(b).z } else { a.cross(b).length() }
@@ -101,4 +118,64 @@ fn spanned_volume(columns: [Vec3<F64>]) -> F64 {
   }
 
   squares.sqrt()
+}
+
+// A column of the Jacobian when turning counts: the rates along x, y and z, and then about them.
+data Column { rates: [F64; 6] }
+
+Column is vector
+
+// For a joint whose axis passes through `point`. It gives the motion of the hand as a rigid body,
+// measured at the origin.
+fn Column.new(point: Vec3<F64>, axis: Vec3<F64>) -> Column {
+  moving = point.cross(axis)
+  Column { rates: [moving.x, moving.y, moving.z, axis.x, axis.y, axis.z] }
+}
+
+// Once turning counts, the determinant is the same wherever the hand's motion is measured, so it
+// depends only on how the joints' axes lie among themselves. This is given just the links between
+// the axes, and skips the first joint's angle and offset. Otherwise the tool would change how the
+// result is rounded, and with that, which of two corners that tie is reported.
+fn turning_determinant(links: [Link], angles: Configuration, is_planar: Bool) -> F64 {
+  var x = vec3(1.0, 0.0, 0.0), y = vec3(0.0, 1.0, 0.0), z = vec3(0.0, 0.0, 1.0)
+  var point = Vec3<F64>.zero(), columns = [Column(point, z); max_joints]
+  for joint, link in links {
+    if joint > 0 {
+      (sin, cos) = angles.degrees[joint].to_radians().sin_cos()
+      (x, y) = (x * cos + y * sin, y * cos - x * sin)
+      point += z * link.offset
+    }
+
+    point += x * link.length
+    (y, z) = (y * link.cos_twist + z * link.sin_twist, z * link.cos_twist - y * link.sin_twist)
+    columns[joint + 1] = Column(point, z)
+  }
+
+  rows = if is_planar { planar_rows[..] } else { all_rows[..] }
+  product = triangulate(edit columns[..links.size + 1], rows)
+  if links.size + 1 == rows.size { product } else { product.abs() }
+}
+
+const all_rows = [0, 1, 2, 3, 4, 5]
+const planar_rows = [0, 1, 5]
+
+// Rotates pairs of columns until these rows are 0 beyond the diagonal, and returns the diagonal's
+// product. Such a Givens rotation changes neither the determinant nor the singular values.
+fn triangulate(edit columns: [Column], rows: [Int]) -> F64 {
+  var product = 1.0
+  for at, row in rows {
+    for later in at + 1..columns.size {
+      (a, b) = (columns[at], columns[later])
+      if b.rates[row] == 0.0 { continue }
+
+      length = a.rates[row].hypot(b.rates[row])
+      (cos, sin) = (a.rates[row] / length, b.rates[row] / length)
+      columns[at] = a * cos + b * sin
+      columns[later] = b * cos - a * sin
+    }
+
+    product *= columns[at].rates[row]
+  }
+
+  product
 }

@@ -9,7 +9,7 @@ fn sin(degrees: Int) -> F64 { F64(degrees).to_radians().sin() }
 fn cos(degrees: Int) -> F64 { F64(degrees).to_radians().cos() }
 
 fn determinant_of(joints: List<Joint>, degrees: [Int]) -> F64 {
-  Kinematics(Arm { joints }).determinant(pose_of(degrees))
+  Kinematics(Arm { joints }, :moving).determinant(pose_of(degrees))
 }
 
 test "a planar pair has the textbook's determinant" (a: Whole, b: Whole) {
@@ -54,7 +54,8 @@ fn arm_of(posed: PosedArm) -> Arm {
 
 // The model works outward from the base with no derivatives: a joint moves the hand at right
 // angles both to its axis and to the line from there to the hand.
-fn model_hand(posed: [Posed]) -> (Vec3<F64>, List<Vec3<F64>>) {
+// It returns the hand's position, and for each joint, how the hand moves and how it turns.
+fn model_hand(posed: [Posed]) -> (Vec3<F64>, List<Vec3<F64>>, List<Vec3<F64>>) {
   var x = vec3(1.0, 0.0, 0.0), y = vec3(0.0, 1.0, 0.0), z = vec3(0.0, 0.0, 1.0)
   var at = vec3(0.0, 0.0, 0.0), axes = List<(Vec3<F64>, Vec3<F64>)>()
   for each in posed {
@@ -67,12 +68,12 @@ fn model_hand(posed: [Posed]) -> (Vec3<F64>, List<Vec3<F64>>) {
     z = z * cos(each.twist) - turned_y * sin(each.twist)
   }
 
-  (at, axes.map(((origin, axis)) => axis.cross(at - origin)))
+  (at, axes.map(((origin, axis)) => axis.cross(at - origin)), axes.map(((_, axis)) => axis))
 }
 
 test "the position and the Jacobian match a geometric model" (posed: PosedArm) {
-  hand = Kinematics(arm_of(posed)).hand(pose_of(posed.map(each => each.angle)))
-  (position, columns) = model_hand(posed)
+  hand = Kinematics(arm_of(posed), :moving).hand(pose_of(posed.map(each => each.angle)))
+  (position, columns, _) = model_hand(posed)
   expect (hand.position - position).length() < 1e-10
   for i, column in columns { expect (hand.jacobian[i] - column).length() < 1e-10 }
 }
@@ -90,7 +91,7 @@ test "with spare joints, the determinant's square is that of J times its transpo
     z = z + column * column.z
   }
 
-  found = Kinematics(arm).determinant(pose_of(posed.map(each => each.angle)))
+  found = Kinematics(arm, :moving).determinant(pose_of(posed.map(each => each.angle)))
   expect (found * found).is_near(x.cross(y).dot(z), 1e-5)
 }
 
@@ -118,4 +119,82 @@ test "descriptions that have the same determinants have the same scale" (
   pose = links.map(link => Int(link.angle))
   expect determinant_of(moved, pose).is_near(determinant_of(joints, pose), 1e-8)
   expect Arm { joints: moved }.determinant_scale() == Arm { joints }.determinant_scale()
+}
+
+fn with_turning(joints: List<Joint>, degrees: [Int]) -> F64 {
+  Kinematics(Arm { joints }, :moving_and_turning).determinant(pose_of(degrees))
+}
+
+test "with turning, three planar links have the textbook's determinant" (at: [Whole; 3]) {
+  found = with_turning([joint(0.4), joint(0.3), joint(0.1)], at.map(angle => Int(angle)))
+  expect found.is_near(0.4 * 0.3 * sin(at[1]), 1e-12)
+}
+
+// Its factors are 0 at a straight elbow, at a straight wrist, and with the wrist over the shoulder.
+test "with turning, a UR5 has the textbook's determinant" (at: [Whole; 6]) {
+  (upper, fore, wrist) = (-0.425, -0.39225, 0.09465)
+  joints: List<Joint> = [
+    Joint { ..joint(0.0, 90), offset: 0.089159 },
+    joint(upper),
+    joint(fore),
+    Joint { ..joint(0.0, 90), offset: 0.10915 },
+    Joint { ..joint(0.0, -90), offset: wrist },
+    Joint { ..joint(0.0), offset: 0.0823 },
+  ]
+
+  radius = upper * cos(at[1]) + fore * cos(at[1] + at[2]) + wrist * sin(at[1] + at[2] + at[3])
+  expected = upper * fore * sin(at[2]) * sin(at[4]) * radius
+  expect with_turning(joints, at.map(angle => Int(angle))).is_near(expected, 1e-12)
+}
+
+// Expands along the first row.
+fn model_determinant(rows: [List<F64>]) -> F64 {
+  if rows.is_empty() { return 1.0 }
+
+  var sum = 0.0
+  for at, entry in rows[0] {
+    minor = model_determinant(rows[1..].map(row => row[..at] + row[at + 1..]))
+    sum += if at % 2 == 0 { entry * minor } else { -entry * minor }
+  }
+
+  sum
+}
+
+// Returns a drawn arm that has enough joints for its turning to count.
+fn turnable(drawn: [Posed; 8], spare: Int, is_planar: Bool) -> PosedArm {
+  var posed = copy drawn[..spare + if is_planar { 3 } else { 6 }]
+  if is_planar {
+    for edit each in posed { each.twist = each.twist % 3 * 180 }
+  }
+
+  posed
+}
+
+test "with turning, the determinant is that of the Jacobian at the hand" (drawn: [Posed; 8]) {
+  posed = turnable(drawn, each(0, 1, 2), each(false, true))
+  (_, moves, turns) = model_hand(posed)
+  var rows = List.filled_by(3, axis => moves.map(move => move.component(axis)))
+    + List.filled_by(3, axis => turns.map(turn => turn.component(axis)))
+  if arm_of(posed).is_planar() { rows = [rows[0], rows[1], rows[5]] }
+
+  found = with_turning(arm_of(posed).joints, posed.map(each => Int(each.angle)))
+  if posed.size == rows.size {
+    expect found.is_near(model_determinant(rows), 1e-9)
+  } else {
+    squared = rows.map(a => rows.map(b => List.filled_by(a.size, i => a[i] * b[i]).sum()))
+    expect found >= 0.0 and (found * found).is_near(model_determinant(squared), 1e-3)
+  }
+}
+
+test "with turning, the tool and the two end angles don't change even the rounding" (
+  drawn: [Posed; 8],
+  tool: Posed,
+  first_angle: Whole,
+) {
+  posed = turnable(drawn, each(0, 1, 2), each(false, true))
+  var changed = copy posed
+  changed[0].angle = first_angle
+  changed[posed.size - 1] = tool
+  expect with_turning(arm_of(changed).joints, changed.map(each => Int(each.angle))).bits()
+    == with_turning(arm_of(posed).joints, posed.map(each => Int(each.angle))).bits()
 }

@@ -95,7 +95,7 @@ fn run(given: Options) {
   // What's swept is the arm that was read, from limit to limit, and what's printed was found there.
   claim before find_regions(space, _) {
     any arm.parse(_) returned robot {
-      identical(space.arm, Kinematics(robot)) and space.grid.has_limits_of(robot)
+      identical(space.arm, Kinematics(robot, :moving)) and space.grid.has_limits_of(robot)
     }
   }
 
@@ -120,7 +120,7 @@ fn run(given: Options) {
   // This comes first, so that whoever asked for a huge grid sees its size without waiting.
   io.with_stdout(add => add(report.heading(robot, grid, threshold)))
 
-  space = JointSpace { arm: Kinematics(robot), grid, threshold }
+  space = JointSpace { arm: Kinematics(robot, :moving), grid, threshold }
   found = find_regions(space, given.tasks else cores.count())
   print_regions(space, found, view, given.brief)
 }

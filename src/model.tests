@@ -35,7 +35,7 @@ pub fn SmallArm.grid(self) -> Grid {
 }
 
 pub fn SmallArm.space(self) -> JointSpace {
-  JointSpace { arm: Kinematics(@arm()), grid: @grid(), threshold }
+  JointSpace { arm: Kinematics(@arm(), :moving), grid: @grid(), threshold }
 }
 
 // Every way to choose one item from each list, with the first list's choice changing fastest.
@@ -60,7 +60,7 @@ fn SmallJoint.spans(self) -> List<List<Int>> {
 
 // Evaluates each cell by itself, with none of the grid's arithmetic.
 pub fn SmallArm.singular_cells(self) -> List<SingularCell> {
-  kinematics = Kinematics(@arm())
+  kinematics = Kinematics(@arm(), :moving)
   every_corner = combinations(@joints.map(joint => {
     joint.spans().map(span => span[0]) + [joint.min + joint.width]
   }))

@@ -25,8 +25,8 @@ pub fn heading(arm: Arm, grid: Grid, threshold: Threshold) -> Text {
   var text = unicode.format_table(rows, [:right; 5])
   text.add("\nSweeping {grid.cells.size().with_noun("cell", "cells")}")
   text.add(" with a threshold of {magnitude(threshold)}.\n")
-  if not arm.has_signed_determinant() {
-    text.add("Warning: {arm.joints.size} joints move the hand in {arm.direction_count()} ")
+  if not arm.has_signed_determinant(:moving) {
+    text.add("Warning: {arm.joints.size} joints move the hand in {arm.direction_count(:moving)} ")
     text.add("directions, so the determinant has no sign.\n")
     text.add("A singular pose is found only if a corner near it is below the threshold.\n")
   }

@@ -22,7 +22,7 @@ test "a region's summary has its number, its extent, and the pose and hand at it
   ]
 
   found = regions.group(model.map_of(2, cells), grid.cells)
-  expect region_summary(Kinematics(robot), grid, 7, found[0]) == """
+  expect region_summary(Kinematics(robot, :moving), grid, 7, found[0]) == """
 
     Region 7: 2 cells within [-15, 30] [-22.5, 10] [45, 90]
       smallest |determinant| 0.048

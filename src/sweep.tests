@@ -61,7 +61,7 @@ test "a sweep of any size runs in little memory until it's canceled" (
 ) {
   robot = Arm { joints: cell_counts.map(count => Joint { length: 1.0, min: 0, max: Angle(count) }) }
   grid = Grid.of(robot, cell_counts.map(_ => Step(1))) else panic("they can be counted")
-  space = JointSpace { arm: Kinematics(robot), grid, threshold: 1.0 }
+  space = JointSpace { arm: Kinematics(robot, :moving), grid, threshold: 1.0 }
   expect tasks.isolated(limits: tasks.Limits { memory: 16 << 20 }, () => {
     tasks.cancel_when(
       () => run(space, Settings { task_count, cells_per_slice: 1 }),
