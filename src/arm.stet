@@ -54,15 +54,19 @@ pub fn Arm.has_signed_determinant(self, motion: Motion) -> Bool {
 
 // A length to the power that a determinant's units have, so that a threshold which is a fraction of
 // it marks the same cells whether the arm is measured in meters or millimeters.
-pub fn Arm.determinant_scale(self) -> F64 {
-  @reach().powi(min(@joints.size, @direction_count(:moving)))
+// Turning is measured in radians, so it adds nothing to that power.
+pub fn Arm.determinant_scale(self, motion: Motion) -> F64 {
+  @reach(motion).powi(min(@joints.size, @direction_count(:moving)))
 }
 
 // Each run of joints with parallel axes counts as one link. Only the sum of its offsets matters,
 // since a description may share that among its joints in any way.
-fn Arm.reach(self) -> F64 {
+fn Arm.reach(self, motion: Motion) -> F64 {
   var reach = 0.0, length = 0.0, offset = 0.0, is_first_run = true
   for at, joint in @joints {
+    // If turning counts, the reach ends at the last joint's axis, with no offset along that.
+    if motion is :moving_and_turning and at == @joints.size - 1 { return reach + length }
+
     length += joint.length.abs()
     offset += joint.offset
     if at < @joints.size - 1 and joint.is_parallel_to_next() {

@@ -118,7 +118,10 @@ test "descriptions that have the same determinants have the same scale" (
 
   pose = links.map(link => Int(link.angle))
   expect determinant_of(moved, pose).is_near(determinant_of(joints, pose), 1e-8)
-  expect Arm { joints: moved }.determinant_scale() == Arm { joints }.determinant_scale()
+  for motion in Motion.all {
+    expect Arm { joints: moved }.determinant_scale(motion)
+      == Arm { joints }.determinant_scale(motion)
+  }
 }
 
 fn with_turning(joints: List<Joint>, degrees: [Int]) -> F64 {

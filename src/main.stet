@@ -95,7 +95,10 @@ fn run(given: Options) {
   // What's swept is the arm that was read, from limit to limit, and what's printed was found there.
   claim before find_regions(space, _) {
     any arm.parse(_) returned robot {
-      identical(space.arm, Kinematics(robot, :moving)) and space.grid.has_limits_of(robot)
+      identical(
+        space.arm,
+        Kinematics(robot, if given.orientation { :moving_and_turning } else { :moving }),
+      ) and space.grid.has_limits_of(robot)
     }
   }
 
@@ -113,14 +116,15 @@ fn run(given: Options) {
   claim if succeeds { print_regions.calls.size == 1 }
 
   robot = arm.parse(io.read(given.arm.path()))
+  motion = given.motion_for(robot)
   grid = given.grid_for(robot)
-  threshold = given.threshold_for(robot)
+  threshold = given.threshold_for(robot, motion)
   view = given.view_for(robot)
 
   // This comes first, so that whoever asked for a huge grid sees its size without waiting.
-  io.with_stdout(add => add(report.heading(robot, grid, threshold)))
+  io.with_stdout(add => add(report.heading(robot, motion, grid, threshold)))
 
-  space = JointSpace { arm: Kinematics(robot, :moving), grid, threshold }
+  space = JointSpace { arm: Kinematics(robot, motion), grid, threshold }
   found = find_regions(space, given.tasks else cores.count())
   print_regions(space, found, view, given.brief)
 }

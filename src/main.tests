@@ -3,6 +3,7 @@ import server/scenarios { CommandResult, run_command, start_command }
 
 const planar: Str = embed "../examples/planar.json"
 const elbow: Str = embed "../examples/elbow.json"
+const ur5: Str = embed "../examples/ur5.json"
 
 fn with_tool(scene: fn()) {
   point = planar.replace("0.4", "0").replace("0.3", "0")
@@ -10,6 +11,7 @@ fn with_tool(scene: fn()) {
   files = [
     ("planar.json", planar),
     ("elbow.json", elbow),
+    ("ur5.json", ur5),
     ("bad.json", `{"joints":[]}`),
     ("point.json", point[..]),
     ("flat.json", flat[..]),
@@ -197,5 +199,59 @@ test "a last cell that's cut short doesn't push the others out of place" with sc
     expect run_command("elbow.json -s 50 --brief").stdout
       .lines()
       .has("  15 |{".".repeat(32)}{"1".repeat(16)}..|")
+  })
+}
+
+// A PUMA 560, whose wrist's three axes meet at one point.
+const puma = `
+  {"joints": [
+    {"length": 0, "offset": 0.6718, "twist": 90, "min": -160, "max": 160},
+    {"length": 0.4318, "min": -110, "max": 110},
+    {"length": 0.0203, "offset": 0.15005, "twist": -90, "min": -135, "max": 135},
+    {"length": 0, "offset": 0.4318, "twist": 90, "min": -266, "max": 266},
+    {"length": 0, "twist": -90, "min": -100, "max": 100},
+    {"length": 0, "offset": 0.056, "min": -266, "max": 266}
+  ]}
+  `
+
+fn run_on(description: Str, options: Str) -> CommandResult {
+  scenarios.write_file("arm.json", description)
+  run_command("arm.json {options}")
+}
+
+test "with --orientation, every cell that spans a straight wrist is found" with scenarios {
+  with_tool(() => {
+    report = run_command("ur5.json --step 360,50,50,50,25,360 --orientation").stdout
+    expect report.lines()[8..10]
+      == ["Sweeping 7,680 cells with a threshold of 0.000776549.", "The hand's orientation counts."]
+
+    expect not report.contains("Warning")
+    expect report.count("[  -5,   20] [-180,  180]  ") == 8 * 8 * 8
+  })
+}
+
+test "with --orientation, the tool changes only the hand's position" with scenarios {
+  options = "--step 110,60,70,200,50,200 --orientation"
+  tool = `"length": 12.5, "offset": -40, "twist": 30`
+  with_tool(() => {
+    bare = run_on(puma, options).stdout.lines().map(line => Text(line))
+    fitted = run_on(puma.replace(`"length": 0, "offset": 0.056`, tool), options)
+    expect bare.size > 100 and fitted.stdout.lines().size == bare.size
+    for at, line in fitted.stdout.lines() {
+      expect (line != bare[at]) == line.starts_with("  and the hand at")
+    }
+  })
+}
+
+test "--orientation needs a joint for each direction" with scenarios {
+  too_few = refused("--orientation needs an arm with at least 6 joints, or 3 if it's planar")
+  with_tool(() => {
+    five_joints = puma.replace(`{"length": 0.4318, "min": -110, "max": 110},`, "")
+    expect run_on(five_joints, "--step 30 --orientation") == too_few
+    for name in ["planar", "elbow", "point"] {
+      expect run_command("{name}.json -s 30 --orientation") == too_few
+    }
+
+    expect run_command("flat.json -s 30 --orientation").exit_code == 0
   })
 }

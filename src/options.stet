@@ -1,7 +1,7 @@
 // The command line, and what it means for a given arm.
 import cli
 import ./angles { Degrees }
-import ./arm { Arm }
+import ./arm { Arm, Motion }
 import ./grid { Grid, Step }
 import ./picture { View }
 import ./verdict { Threshold }
@@ -10,6 +10,7 @@ import ./verdict { Threshold }
 pub data Options {
   arm: cli.File,          // the arm's description, in JSON
   step: Text,             // a cell's size in degrees, or one for each joint, as in 360,2,2
+  orientation: Bool,      // count the hand's turning too, and not just its position
   threshold: Threshold?,  // mark smaller determinants (default: a thousandth of the arm's scale)
   tasks: TaskCount?,      // how many tasks sweep at once (default: one for each core)
   picture: (Int, Int)?,   // the joints to draw across and up (default: 2 3, or 1 2 for two joints)
@@ -32,8 +33,18 @@ pub table Misuse | message: LogLine {
   bad_step       | "--step takes degrees above 0 and up to 1000000, with at most 6 decimal places"
   step_count     | "--step takes one size, or one for each joint"
   too_many_cells | "that's too many cells to count, so use a larger --step"
+  too_few_joints | "--orientation needs an arm with at least 6 joints, or 3 if it's planar"
   no_reach       | "the arm has no reach to set a threshold by, so give a --threshold"
   bad_view       | "--picture takes two different joints of the arm, counted from 1"
+}
+
+pub fn Options.motion_for(self, arm: Arm) -> Motion {
+  claim fails == (@orientation and arm.joints.size < if arm.is_planar() { 3 } else { 6 })
+  claim if succeeds { (result is :moving_and_turning) == @orientation }
+
+  if not @orientation { return :moving }
+  if arm.joints.size < arm.direction_count(:moving_and_turning) { fail Misuse.too_few_joints }
+  :moving_and_turning
 }
 
 pub fn Options.grid_for(self, arm: Arm) -> Grid {
@@ -50,8 +61,8 @@ pub fn Options.grid_for(self, arm: Arm) -> Grid {
   Grid.of(arm, steps) else fail Misuse.too_many_cells
 }
 
-pub fn Options.threshold_for(self, arm: Arm) -> Threshold {
-  @threshold else Threshold.of(arm.determinant_scale() / 1000.0) else fail Misuse.no_reach
+pub fn Options.threshold_for(self, arm: Arm, motion: Motion) -> Threshold {
+  @threshold else Threshold.of(arm.determinant_scale(motion) / 1000.0) else fail Misuse.no_reach
 }
 
 // Turning the first joint turns the whole arm, which never changes the determinant. So by default

@@ -2,7 +2,7 @@
 import printf
 import unicode
 import ./angles { Degrees }
-import ./arm { Arm }
+import ./arm { Arm, Motion }
 import ./grid { Axis, Grid }
 import ./kinematics { Kinematics }
 import ./regions { Region }
@@ -15,7 +15,7 @@ fn magnitude(value: F64) -> Text { printf.format_double(value, 'g', 6) }
 fn distance(value: F64) -> Text { (value.round_to(6) + 0.0).without_exponent() }
 
 // What's about to be swept.
-pub fn heading(arm: Arm, grid: Grid, threshold: Threshold) -> Text {
+pub fn heading(arm: Arm, motion: Motion, grid: Grid, threshold: Threshold) -> Text {
   var rows: List<List<Text>> = [["Joint", "Min", "Max", "Step", "Cells"]]
   for joint, axis in grid.axes {
     cells = axis.cell_count().with_commas()
@@ -25,8 +25,9 @@ pub fn heading(arm: Arm, grid: Grid, threshold: Threshold) -> Text {
   var text = unicode.format_table(rows, [:right; 5])
   text.add("\nSweeping {grid.cells.size().with_noun("cell", "cells")}")
   text.add(" with a threshold of {magnitude(threshold)}.\n")
-  if not arm.has_signed_determinant(:moving) {
-    text.add("Warning: {arm.joints.size} joints move the hand in {arm.direction_count(:moving)} ")
+  if motion is :moving_and_turning { text.add("The hand's orientation counts.\n") }
+  if not arm.has_signed_determinant(motion) {
+    text.add("Warning: {arm.joints.size} joints move the hand in {arm.direction_count(motion)} ")
     text.add("directions, so the determinant has no sign.\n")
     text.add("A singular pose is found only if a corner near it is below the threshold.\n")
   }

@@ -40,6 +40,17 @@ def volume(vectors):
     return square and square**0.5 * volume([plus(v, first, -dot(v, first) / square) for v in rest])
 
 
+def square_determinant(rows):
+    """Gaussian elimination, a column at a time."""
+    if not rows:
+        return 1
+    at = max(range(len(rows)), key=lambda at: abs(rows[at][0]))
+    (pivot, *top), rest = rows[at], rows[:at] + rows[at + 1 :]
+    return pivot and (-1) ** at * pivot * square_determinant(
+        [plus(row[1:], top, -row[0] / pivot) for row in rest]
+    )
+
+
 def plain(number):
     return f"{Decimal(number).normalize():f}"
 
@@ -49,10 +60,13 @@ def counted(count, noun):
 
 
 class Arm:
-    def __init__(self, joints):
-        self.joints = joints
-        self.directions = 2 if all(j["twist"] % 180 == 0 for j in joints[:-1]) else 3
-        self.scale = self.reach() ** min(len(joints), self.directions)
+    def __init__(self, joints, orientation):
+        self.joints, self.orientation = joints, orientation
+        is_planar = all(j["twist"] % 180 == 0 for j in joints[:-1])
+        moving, turning = ([0, 1], [5]) if is_planar else ([0, 1, 2], [3, 4, 5])
+        self.rows = moving + turning if orientation else moving
+        self.directions = len(self.rows)
+        self.scale = self.reach() ** min(len(joints), len(moving))
 
     def reach(self):
         """Stretches out each run of parallel axes, and leaves out the height of the first."""
@@ -62,32 +76,33 @@ class Arm:
             run = [joint for _, joint in pairs]
             twists = itertools.accumulate((j["twist"] for j in run), initial=0)
             height = sum(j["offset"] * math.cos(math.radians(t)) for j, t in zip(run, twists))
+            if self.orientation and run[-1] is self.joints[-1]:
+                run, height = run[:-1], 0
             total += math.hypot(sum(abs(j["length"]) for j in run), height if bend else 0)
         return total
 
     def hand(self, pose):
-        """Returns the hand's position, and the Jacobian's columns."""
+        """Returns the hand's position, and the Jacobian's columns, with the rates of turning last."""
         x, y, z, at, axes = [1, 0, 0], [0, 1, 0], [0, 0, 1], [0, 0, 0], []
         for joint, angle in zip(self.joints, pose):
             axes.append((at, z))
             x, y = turned(x, y, float(angle) + joint["angle_offset"])
             at = plus(plus(at, z, joint["offset"]), x, joint["length"])
             y, z = turned(y, z, joint["twist"])
-        return at, [cross(axis, plus(at, origin, -1)) for origin, axis in axes]
+        return at, [cross(axis, plus(at, origin, -1)) + axis for origin, axis in axes]
 
     def determinant(self, pose):
-        columns = self.hand(pose)[1]
+        columns = [[column[row] for row in self.rows] for column in self.hand(pose)[1]]
         if len(columns) == self.directions:
-            return dot(cross(*columns[:2]), (columns + [[0, 0, 1]])[2])
-        rows = list(zip(*columns))[: self.directions]
-        return volume(min(columns, rows, key=len))
+            return square_determinant(columns)
+        return volume(min(columns, list(zip(*columns)), key=len))
 
 
 class Model:
     """A cell is a tuple that has its place along each joint."""
 
-    def __init__(self, joints, steps, threshold):
-        self.arm = Arm(joints)
+    def __init__(self, joints, steps, threshold, orientation):
+        self.arm = Arm(joints, orientation)
         self.steps = [Decimal(str(step)) for step in steps]
         self.threshold = threshold or self.arm.scale / 1000
         self.edges = []
@@ -159,6 +174,8 @@ def check_heading(lines, model):
 
     cells = counted(math.prod(model.counts), "cell")
     model.check_magnitude(*lines.read(f"Sweeping {cells} with a threshold of %."), model.threshold)
+    if model.arm.orientation:
+        lines.expect("The hand's orientation counts.")
     if len(model.counts) != model.arm.directions:
         lines.expect(
             f"Warning: {len(model.counts)} joints move the hand in {model.arm.directions}"
@@ -233,7 +250,7 @@ def check_picture(lines, model, regions, across, up):
     lines.expect(". clear   1-9 that region   # a later region   * several regions")
 
 
-def check(joints, steps, threshold=None, picture=None, brief=False):
+def check(joints, steps, threshold=None, picture=None, brief=False, orientation=False):
     """Checks one run's whole report, and returns its number of regions."""
     with open("arm.json", "w") as file:
         json.dump({"joints": joints}, file)
@@ -242,9 +259,10 @@ def check(joints, steps, threshold=None, picture=None, brief=False):
     options += ["--threshold", str(threshold)] if threshold else []
     options += ["--picture", *map(str, picture)] if picture else []
     options += ["--brief"] if brief else []
+    options += ["--orientation"] if orientation else []
     lines = Lines(subprocess.check_output([os.environ["PROGRAM"], "arm.json", *options], text=True))
 
-    model = Model(joints, steps, threshold)
+    model = Model(joints, steps, threshold, orientation)
     regions = model.regions()
     across, up = picture or ((2, 3) if len(joints) > 2 else (1, 2))
     try:
@@ -285,26 +303,30 @@ def check_chosen_arms():
     assert check([joint(1, 0, 90), joint(1, 10, 90)], [0.05, 360]) == 0
 
 
-def check_random_arm(rng):
-    count = rng.choice([2, 2, 2, 3, 3, 3, 3, 4, 5, 8])
+def check_random_arm(rng, orientation=False):
+    count = rng.choice([3, 3, 4, 6, 6, 6, 7, 8] if orientation else [2, 2, 2, 3, 3, 3, 3, 4, 5, 8])
     twists = rng.choice([[0, 180], [0, 90, -90, 37.5], [90, -90]])
+    if orientation and count < 6:
+        twists = [0, 180]
     joints, steps = [], []
     for _ in range(count):
         low, width = round(rng.uniform(-200, 50), rng.randrange(3)) + 0.0, rng.randrange(90, 600)
         length, offset = round(rng.uniform(0.1, 2), 2), round(rng.uniform(-1, 1), 2)
         high = round(low + width, 2)
         joints.append(joint(length, low, high, rng.choice(twists), offset, rng.randrange(-90, 90)))
-        cells = rng.uniform(0.5, {2: 100, 3: 30, 4: 8, 5: 5, 8: 1.7}[count])
+        cells = rng.uniform(0.5, {2: 100, 3: 30, 4: 8, 5: 5, 6: 3, 7: 2, 8: 1.7}[count])
         steps.append(round(width / cells, rng.choice([1, 2, 6])))
 
     # This threshold marks about a tenth of the corners, and is well above any rounding noise.
-    arm = Arm(joints)
+    arm = Arm(joints, orientation)
     sample = [abs(arm.determinant([rng.uniform(0, 360) for _ in joints])) for _ in range(10)]
     threshold = None if rng.random() < 0.3 else max(min(sample), arm.scale * 1e-6)
     picture = rng.choice([None, rng.sample(range(1, count + 1), 2)])
-    return check(joints, steps, threshold, picture, brief=rng.random() < 0.2)
+    return check(joints, steps, threshold, picture, rng.random() < 0.2, orientation)
 
 
 check_chosen_arms()
 region_counts = [check_random_arm(random.Random(seed)) for seed in range(40)]
 assert sum(count > 1 for count in region_counts) >= 10, "too few arms have several regions"
+region_counts = [check_random_arm(random.Random(seed), orientation=True) for seed in range(40, 70)]
+assert sum(count > 0 for count in region_counts) >= 20, "too few arms have a region"
