@@ -8,9 +8,21 @@ part proofs/grid
 pub type Step = Angle where it > 0
 
 // One joint's range. Its cells start at `min`, and the last is cut short at `max` if it has to be.
-pub data Axis { min: Angle, max: Angle, step: Step } where min < max
+// A held joint's range is a single angle, so it has one cell, and its step doesn't matter.
+pub data Axis { min: Angle, max: Angle, step: Step } where min <= max
 
-pub fn Axis.cell_count(self) -> Count { (@max - @min).units.ceil_div(@step.units) }
+pub fn Axis.is_held(self) -> Bool { @min == @max }
+
+pub fn Axis.cell_count(self) -> Count {
+  if @is_held() { 1 } else { (@max - @min).units.ceil_div(@step.units) }
+}
+
+// How many different ends each cell has. Since a held joint has one, it adds no poses to work out.
+fn Axis.end_count(self) -> Count {
+  if @is_held() { 1 } else { 2 }
+}
+
+fn Axis.corner_count(self) -> Count { @cell_count() - 1 + @end_count() }
 
 // Cell n runs from edge n to edge n + 1.
 pub fn Axis.edge(self, n: Int) -> Degrees {
@@ -21,12 +33,18 @@ pub fn Axis.edge(self, n: Int) -> Degrees {
   if n == @cell_count() { @max } else { @min + @step * n }
 }
 
-// The cells run from limit to limit. None is empty, and only the last may be less than a step.
+// The cells run from limit to limit. Only a held joint's has no width, and only the last may be
+// less than a step.
 pub proof fn cells_fill_the_range(axis: Axis, n: Int) {
   require 0 <= n < axis.cell_count()
 
   claim axis.edge(0) == axis.min and axis.edge(axis.cell_count()) == axis.max
-  claim 0 < axis.edge(n + 1) - axis.edge(n) <= axis.step
+  claim if axis.is_held() {
+    axis.cell_count() == 1
+  } else {
+    0 < axis.edge(n + 1) - axis.edge(n) <= axis.step
+  }
+
   claim n == axis.cell_count() - 1 or axis.edge(n + 1) - axis.edge(n) == axis.step
 }
 
@@ -44,7 +62,7 @@ pub type Grid {
   pub readonly axes: List<Axis>,
   pub readonly cells: Lattice,
   pub readonly corners: Lattice,
-  cell_corners: Lattice,  // the corners of any one cell, which has two ends on each joint
+  cell_corners: Lattice,  // the corners of any one cell
 
   // These count in a Degrees' own units, which floats hold exactly, so stepping never drifts.
   lowest: Configuration,
@@ -52,9 +70,9 @@ pub type Grid {
   step: Configuration,
 } where axes.size <= max_joints, cells.counts.size == axes.size, corners.counts.size == axes.size
   claim every joint, axis in @axes { @cells.counts[joint] == axis.cell_count() }
-  claim every joint, axis in @axes { @corners.counts[joint] == axis.cell_count() + 1 }
+  claim every joint, axis in @axes { @corners.counts[joint] == axis.corner_count() }
   claim @cell_corners.counts.size == @axes.size
-  claim every count in @cell_corners.counts { count == 2 }
+  claim every joint, axis in @axes { @cell_corners.counts[joint] == axis.end_count() }
   claim every joint, axis in @axes {
     identical(@lowest.degrees[joint], F64(axis.min.units))
       and identical(@highest.degrees[joint], F64(axis.max.units))
@@ -63,32 +81,52 @@ pub type Grid {
 
 const units_per_degree = F64(Degrees(1).units)
 
+// The angle of each joint that's held. Joints are counted from 0.
+pub type Holds = Map<Int, Angle>
+
+pub fn are_within_limits(holds: Holds, arm: Arm) -> Bool {
+  every at, angle in holds {
+    0 <= at < arm.joints.size and arm.joints[at].min <= angle <= arm.joints[at].max
+  }
+}
+
 // Returns none if there are too many corners to number.
-pub fn Grid.of(arm: Arm, steps: [Step]) -> Grid? {
-  require steps.size == arm.joints.size
+pub fn Grid.of(arm: Arm, steps: [Step], holds: Holds = Map()) -> Grid? {
+  require steps.size == arm.joints.size, are_within_limits(holds, arm)
 
   claim if result is some(grid) {
-    grid.has_limits_of(arm) and every i, step in steps { grid.axes[i].step == step }
+    grid.has_limits_of(arm, holds) and every i, step in steps { grid.axes[i].step == step }
   }
 
   axes = List.filled_by(steps.size, i => {
-    Axis { min: arm.joints[i].min, max: arm.joints[i].max, step: steps[i] }
+    if holds.get(i) is some(angle) {
+      Axis { min: angle, max: angle, step: steps[i] }
+    } else {
+      Axis { min: arm.joints[i].min, max: arm.joints[i].max, step: steps[i] }
+    }
   })
 
   Grid {
     axes,
     cells: try Lattice.of(axes.map(axis => axis.cell_count())),
-    corners: try Lattice.of(axes.map(axis => Count(axis.cell_count() + 1))),
-    cell_corners: try Lattice.of(axes.map(_ => Count(2))),
+    corners: try Lattice.of(axes.map(axis => axis.corner_count())),
+    cell_corners: try Lattice.of(axes.map(axis => axis.end_count())),
     lowest: Configuration.of(axes, axis => F64(axis.min.units)),
     highest: Configuration.of(axes, axis => F64(axis.max.units)),
     step: Configuration.of(axes, axis => F64(axis.step.units)),
   }
 }
 
-pub spec fn Grid.has_limits_of(self, arm: Arm) -> Bool {
-  @axes.size == arm.joints.size
-    and every i, joint in arm.joints { @axes[i].min == joint.min and @axes[i].max == joint.max }
+// Whether each held joint is at its angle, within its limits, and each other joint spans its
+// limits.
+pub spec fn Grid.has_limits_of(self, arm: Arm, holds: Holds) -> Bool {
+  @axes.size == arm.joints.size and every i, joint in arm.joints {
+    if holds.get(i) is some(angle) {
+      @axes[i].min == angle and @axes[i].max == angle and joint.min <= angle <= joint.max
+    } else {
+      @axes[i].min == joint.min and @axes[i].max == joint.max
+    }
+  }
 }
 
 pub fn Grid.is_identical(self, other: Grid) -> Bool {
@@ -102,7 +140,8 @@ pub fn Grid.is_identical(self, other: Grid) -> Bool {
 pub fn Grid.span(self, cell: Int, joint: Int) -> (Degrees, Degrees) {
   require cell >= 0, 0 <= joint < @axes.size
 
-  claim @axes[joint].min <= result.0 < result.1 <= @axes[joint].max
+  claim @axes[joint].min <= result.0 <= result.1 <= @axes[joint].max
+  claim result.0 < result.1 or @axes[joint].is_held()
 
   place = @cells.place(cell, joint)
   (@axes[joint].edge(place), @axes[joint].edge(place + 1))

@@ -1,8 +1,17 @@
 import ./arm { Joint }
 
 fn grid_of(axes: [Axis]) -> Grid? {
-  joints = axes.map(axis => Joint { length: 1.0, min: axis.min, max: axis.max })
-  Grid.of(Arm { joints }, axes.map(axis => axis.step))
+  var joints = List<Joint>(), holds: Holds = Map()
+  for at, axis in axes {
+    if axis.is_held() {
+      joints.push(Joint { length: 1.0, min: -1_000_000, max: 1_000_000 })
+      holds[at] = axis.min
+    } else {
+      joints.push(Joint { length: 1.0, min: axis.min, max: axis.max })
+    }
+  }
+
+  Grid.of(Arm { joints }, axes.map(axis => axis.step), holds)
 }
 
 fn edges(axis: Axis) -> List<Degrees> { List.filled_by(axis.cell_count() + 1, n => axis.edge(n)) }
@@ -40,4 +49,14 @@ test "a corner's pose is as near its exact angles as floats can be" (a: Axis, b:
 test "a grid with too many corners to number is refused" {
   widest = Axis { min: -1_000_000, max: 1_000_000, step: 0.000001 }
   expect grid_of([widest, widest]) is none
+}
+
+test "a held joint is at exactly its angle, and adds no corners" (angle: Angle, step: Step) {
+  swept = Axis { min: 0, max: 25, step: 10 }
+  grid = grid_of([swept, Axis { min: angle, max: angle, step }, swept]) else panic("it's small")
+  expect grid.cells.size() == 9 and grid.corners.size() == 16 and grid.corner_offsets().size == 4
+  for cell in 0..9 { expect grid.span(cell, 1) == (angle, angle) }
+  for corner in 0..16 {
+    expect grid.pose_at(corner).degrees[1].bits() == F64(angle).bits()
+  }
 }

@@ -98,7 +98,7 @@ fn run(given: Options) {
       identical(
         space.arm,
         Kinematics(robot, if given.orientation { :moving_and_turning } else { :moving }),
-      ) and space.grid.has_limits_of(robot)
+      ) and space.grid.has_limits_of(robot, Map())
     }
   }
 

@@ -1,7 +1,7 @@
 // Small generated arms, and a slow, plain sweep of them to compare the real one with.
 import ./angles { Angle, Configuration }
 import ./arm { Arm, Joint }
-import ./grid { Grid, Step }
+import ./grid { Grid, Holds, Step }
 import ./kinematics { Kinematics }
 import ./merge { SingularMap }
 import ./space { JointSpace, SingularCell }
@@ -12,8 +12,17 @@ type Quarters = Int where -1 <= it <= 2
 type Start = Int where -200 <= it <= 100
 type Width = Int where 1 <= it <= 240
 type WideStep = Int where 50 <= it <= 130
+type Tenths = Int where 0 <= it <= 10
 
-pub data SmallJoint { length: Length, twist: Quarters, min: Start, width: Width, step: WideStep }
+pub data SmallJoint {
+  length: Length,
+  twist: Quarters,
+  min: Start,
+  width: Width,
+  step: WideStep,
+  hold: Tenths? = none,  // how far along its range the joint is held
+}
+
 pub type SmallJoints = List<SmallJoint> where 2 <= it.size <= 4
 pub data SmallArm { joints: SmallJoints }
 
@@ -30,8 +39,17 @@ pub fn SmallArm.arm(self) -> Arm {
   }
 }
 
+// Most drawn arms have a joint that's held, so tests try each of them this way too.
+pub fn SmallArm.released(self) -> SmallArm {
+  SmallArm { joints: @joints.map(joint => SmallJoint { ..joint, hold: none }) }
+}
+
+fn SmallJoint.held_angle(self) -> Int? { @min + @width * (try @hold) / 10 }
+
 pub fn SmallArm.grid(self) -> Grid {
-  Grid.of(@arm(), @joints.map(joint => Step(joint.step))) else panic("it's small")
+  var holds: Holds = Map()
+  for at, joint in @joints { holds[at] = Angle(joint.held_angle() else continue) }
+  Grid.of(@arm(), @joints.map(joint => Step(joint.step)), holds) else panic("it's small")
 }
 
 pub fn SmallArm.space(self) -> JointSpace {
@@ -49,6 +67,8 @@ fn combinations<T: Copy>(lists: [List<T>]) -> List<List<T>> {
 }
 
 fn SmallJoint.spans(self) -> List<List<Int>> {
+  if @held_angle() is some(angle) { return [[angle, angle]] }
+
   var spans = List<List<Int>>(), low: Int = @min
   while low < @min + @width {
     spans.push([low, min(low + @step, @min + @width)])
@@ -62,7 +82,9 @@ fn SmallJoint.spans(self) -> List<List<Int>> {
 pub fn SmallArm.singular_cells(self) -> List<SingularCell> {
   kinematics = Kinematics(@arm(), :moving)
   every_corner = combinations(@joints.map(joint => {
-    joint.spans().map(span => span[0]) + [joint.min + joint.width]
+    var edges = joint.spans().flat_map(span => span)
+    edges.dedup()
+    edges
   }))
 
   var cells = List<SingularCell>()

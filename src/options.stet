@@ -48,7 +48,7 @@ pub fn Options.motion_for(self, arm: Arm) -> Motion {
 }
 
 pub fn Options.grid_for(self, arm: Arm) -> Grid {
-  claim if succeeds { result.has_limits_of(arm) }
+  claim if succeeds { result.has_limits_of(arm, Map()) }
 
   var steps = List<Step>()
   for text in @step.split(',') {

@@ -10,7 +10,8 @@ fn sweep(small: SmallArm, task_count: Count, cells_per_slice: Count) -> Singular
 
 type Few = Int where 1 <= it <= 20
 
-test "any number of tasks gives the model's map" (small: SmallArm, task_count: Few, size: Few) {
+test "any number of tasks gives the model's map" (drawn: SmallArm, task_count: Few, size: Few) {
+  small = each(drawn.released(), drawn)
   expect sweep(small, task_count, size).cells == small.singular_cells()
 }
 
