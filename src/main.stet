@@ -92,13 +92,17 @@ fn print_regions(space: JointSpace, found: [Region], view: View, is_brief: Bool)
 }
 
 fn run(given: Options) {
-  // What's swept is the arm that was read, from limit to limit, and what's printed was found there.
+  // What's swept is the arm that was read, from limit to limit except where it's held, and what's
+  // printed was found there. The kinematics are the whole arm's, whatever is held.
   claim before find_regions(space, _) {
     any arm.parse(_) returned robot {
       identical(
         space.arm,
         Kinematics(robot, if given.orientation { :moving_and_turning } else { :moving }),
-      ) and space.grid.has_limits_of(robot, Map())
+      )
+        and any Options.holds_for(asked, _) returned holds {
+          identical(asked, given) and space.grid.has_limits_of(robot, holds)
+        }
     }
   }
 
@@ -117,9 +121,10 @@ fn run(given: Options) {
 
   robot = arm.parse(io.read(given.arm.path()))
   motion = given.motion_for(robot)
-  grid = given.grid_for(robot)
+  holds = given.holds_for(robot)
+  grid = given.grid_for(robot, holds)
   threshold = given.threshold_for(robot, motion)
-  view = given.view_for(robot)
+  view = given.view_for(robot, holds)
 
   // This comes first, so that whoever asked for a huge grid sees its size without waiting.
   io.with_stdout(add => add(report.heading(robot, motion, grid, threshold)))

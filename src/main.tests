@@ -255,3 +255,82 @@ test "--orientation needs a joint for each direction" with scenarios {
     expect run_command("flat.json -s 30 --orientation").exit_code == 0
   })
 }
+
+test "a held joint's step has to be valid, and changes nothing" with scenarios {
+  with_tool(() => {
+    report = run_command("elbow.json --step 90,50,90 --hold 2=10")
+    expect report.stdout.contains("] [10, 10] [")
+    expect run_command("elbow.json --step 90,0.000001,90 --hold 2=10") == report
+    expect run_command("elbow.json --step 90,0,90 --hold 2=10")
+      == refused("--step takes degrees above 0 and up to 1000000, with at most 6 decimal places")
+    expect run_command("elbow.json --step 90,90 --hold 2=10")
+      == refused("--step takes one size, or one for each joint")
+  })
+}
+
+test "holds may come in any order, with spaces, or in several options" with scenarios {
+  with_tool(() => {
+    report = run_command("ur5.json -s 120 --hold 1=0,5=-45.5")
+    expect report.exit_code == 0
+    expect run_command(`ur5.json -s 120 --hold "5 = -45.50, 1 = -0"`) == report
+    expect run_command("ur5.json -s 120 --hold 5=-45.5 --hold 1=0") == report
+  })
+}
+
+test "a joint can be held at either limit, and no further" with scenarios {
+  bad_angle = "--hold takes degrees within the joint's limits, with at most 6 decimal places"
+  with_tool(() => {
+    for angle in ["-45", "110", "0.000001"] {
+      expect run_command("elbow.json -s 90 --hold 2={angle}").exit_code == 0
+    }
+
+    for angle in ["-45.000001", "110.000001", "0.0000001", "1e7", "1e99", "", "x", "nan", "1=2"] {
+      expect run_command("elbow.json -s 90 --hold 2={angle}") == refused(bad_angle)
+    }
+  })
+}
+
+test "a hold that can't be used is refused" with scenarios {
+  with_tool(() => {
+    for holds in ["", "1", "1=0,", "1:0"] {
+      expect run_command("ur5.json -s 90 --hold={holds}")
+        == refused("--hold takes JOINT=DEGREES, with commas between, as in 1=0,5=-45.5")
+    }
+
+    for joint in ["0", "7", "-1", "-9223372036854775808", "1.5", "x", ""] {
+      expect run_command("ur5.json -s 90 --hold={joint}=0")
+        == refused("--hold takes joints of the arm, counted from 1")
+    }
+
+    for holds in ["1=0,1=0", "1=0,2=0,01=5", "1=0 --hold 1=5"] {
+      expect run_command("ur5.json -s 90 --hold {holds}") == refused("--hold names a joint twice")
+    }
+
+    for (name, holds) in [("planar", "1=0"), ("elbow", "1=0,3=0"), ("elbow", "1=0,2=0,3=0")] {
+      expect run_command("{name}.json -s 90 --hold {holds}")
+        == refused("--hold has to leave at least two joints to sweep")
+    }
+  })
+}
+
+test "the picture is over joints that are swept" with scenarios {
+  defaults = [
+    ("1=0", 2, 3),
+    ("2=0", 3, 4),
+    ("3=0,1=0", 2, 4),
+    ("2=0,3=0,5=0", 4, 6),
+    ("2=0,3=0,4=0,6=0", 1, 5),
+    ("1=0,2=0,3=0,4=0", 5, 6),
+  ]
+  with_tool(() => {
+    for (holds, across, up) in defaults {
+      expect run_command("ur5.json -s 360 --hold {holds}").stdout
+        .contains("Joint {up} (up) against joint {across} (across)")
+    }
+
+    for joints in ["2 3", "3 2"] {
+      expect run_command("elbow.json -s 90 --hold 2=0 --picture {joints}")
+        == refused("--picture takes joints that are swept, and --hold names one of them")
+    }
+  })
+}

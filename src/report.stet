@@ -19,7 +19,8 @@ pub fn heading(arm: Arm, motion: Motion, grid: Grid, threshold: Threshold) -> Te
   var rows: List<List<Text>> = [["Joint", "Min", "Max", "Step", "Cells"]]
   for joint, axis in grid.axes {
     cells = axis.cell_count().with_commas()
-    rows.push(["{joint + 1}", degrees(axis.min), degrees(axis.max), degrees(axis.step), cells])
+    step = if axis.is_held() { "held" } else { degrees(axis.step) }
+    rows.push(["{joint + 1}", degrees(axis.min), degrees(axis.max), step, cells])
   }
 
   var text = unicode.format_table(rows, [:right; 5])
@@ -87,7 +88,8 @@ pub fn list_cells<E>(grid: Grid, region: Region, add: fn([u8]) fails E) {
 type AngleColumn { unused_suffix: Size, width: Size }
 
 fn AngleColumn.new(axis: Axis) -> AngleColumn {
-  unused_suffix = min(padding(axis.step), min(padding(axis.min), padding(axis.max)))
+  var unused_suffix = min(padding(axis.min), padding(axis.max))
+  if not axis.is_held() { unused_suffix = min(unused_suffix, padding(axis.step)) }
   AngleColumn {
     unused_suffix,
     width: max(axis.min.text().size, axis.max.text().size) - unused_suffix,

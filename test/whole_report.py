@@ -101,7 +101,7 @@ class Arm:
 class Model:
     """A cell is a tuple that has its place along each joint."""
 
-    def __init__(self, joints, steps, threshold, orientation):
+    def __init__(self, joints, steps, threshold, orientation, holds):
         self.arm = Arm(joints, orientation)
         self.steps = [Decimal(str(step)) for step in steps]
         self.threshold = threshold or self.arm.scale / 1000
@@ -110,6 +110,9 @@ class Model:
             low, high = Decimal(str(joint["min"])), Decimal(str(joint["max"]))
             starts = itertools.takewhile(lambda edge: edge < high, itertools.count(low, step))
             self.edges.append([*starts, high])
+        for number, angle in holds.items():
+            self.edges[number - 1] = [Decimal(str(angle))] * 2
+            self.steps[number - 1] = None
 
         self.counts = [len(edges) - 1 for edges in self.edges]
         self.values = {pose: self.arm.determinant(pose) for pose in itertools.product(*self.edges)}
@@ -168,7 +171,8 @@ class Lines:
 def check_heading(lines, model):
     rows = [["Joint", "Min", "Max", "Step", "Cells"]]
     for joint, (edges, step, count) in enumerate(zip(model.edges, model.steps, model.counts), 1):
-        rows.append([str(joint), plain(edges[0]), plain(edges[-1]), plain(step), f"{count:,}"])
+        size = plain(step) if step else "held"
+        rows.append([str(joint), plain(edges[0]), plain(edges[-1]), size, f"{count:,}"])
     widths = [max(map(len, column)) for column in zip(*rows)]
     lines.expect(*("  ".join(map(str.rjust, row, widths)) for row in rows), "")
 
@@ -205,7 +209,8 @@ def check_summary(lines, model, number, region):
 def check_cells(lines, model, region):
     formats = []
     for edges, step in zip(model.edges, model.steps):
-        places = max(len(plain(angle).partition(".")[2]) for angle in (edges[0], edges[-1], step))
+        angles = edges[0], edges[-1], step or 0
+        places = max(len(plain(angle).partition(".")[2]) for angle in angles)
         formats.append(f"{max(len(f'{edge:.{places}f}') for edge in edges)}.{places}f")
 
     for cell in region:
@@ -250,7 +255,7 @@ def check_picture(lines, model, regions, across, up):
     lines.expect(". clear   1-9 that region   # a later region   * several regions")
 
 
-def check(joints, steps, threshold=None, picture=None, brief=False, orientation=False):
+def check(joints, steps, threshold=None, picture=None, brief=False, orientation=False, holds={}):
     """Checks one run's whole report, and returns its number of regions."""
     with open("arm.json", "w") as file:
         json.dump({"joints": joints}, file)
@@ -260,11 +265,13 @@ def check(joints, steps, threshold=None, picture=None, brief=False, orientation=
     options += ["--picture", *map(str, picture)] if picture else []
     options += ["--brief"] if brief else []
     options += ["--orientation"] if orientation else []
+    options += ["--hold", ",".join(f"{n}={angle}" for n, angle in holds.items())] if holds else []
     lines = Lines(subprocess.check_output([os.environ["PROGRAM"], "arm.json", *options], text=True))
 
-    model = Model(joints, steps, threshold, orientation)
+    model = Model(joints, steps, threshold, orientation, holds)
     regions = model.regions()
-    across, up = picture or ((2, 3) if len(joints) > 2 else (1, 2))
+    swept = [number for number in range(1, len(joints) + 1) if number not in holds]
+    across, up = picture or (swept if len(swept) == 2 else [n for n in swept if n > 1][:2])
     try:
         check_heading(lines, model)
         cells = counted(len(model.singular), "singular cell")
@@ -303,7 +310,7 @@ def check_chosen_arms():
     assert check([joint(1, 0, 90), joint(1, 10, 90)], [0.05, 360]) == 0
 
 
-def check_random_arm(rng, orientation=False):
+def check_random_arm(rng, orientation=False, may_hold=False):
     count = rng.choice([3, 3, 4, 6, 6, 6, 7, 8] if orientation else [2, 2, 2, 3, 3, 3, 3, 4, 5, 8])
     twists = rng.choice([[0, 180], [0, 90, -90, 37.5], [90, -90]])
     if orientation and count < 6:
@@ -317,12 +324,23 @@ def check_random_arm(rng, orientation=False):
         cells = rng.uniform(0.5, {2: 100, 3: 30, 4: 8, 5: 5, 6: 3, 7: 2, 8: 1.7}[count])
         steps.append(round(width / cells, rng.choice([1, 2, 6])))
 
+    holds = {}
+    if may_hold and count > 2:
+        for number in rng.sample(range(1, count + 1), rng.randint(1, count - 2)):
+            low, high = joints[number - 1]["min"], joints[number - 1]["max"]
+            inside = round(rng.uniform(low + 1, high - 1), rng.choice([0, 1, 6])) + 0.0
+            holds[number] = rng.choice([low, high, inside, inside])
+
     # This threshold marks about a tenth of the corners, and is well above any rounding noise.
     arm = Arm(joints, orientation)
-    sample = [abs(arm.determinant([rng.uniform(0, 360) for _ in joints])) for _ in range(10)]
+    poses = [[holds.get(n, rng.uniform(0, 360)) for n in range(1, count + 1)] for _ in range(10)]
+    sample = [abs(arm.determinant(pose)) for pose in poses]
+    if holds:
+        # The determinant may be constant now, and rounding would decide a tie with the threshold.
+        sample = [value * 1.01 for value in sample]
     threshold = None if rng.random() < 0.3 else max(min(sample), arm.scale * 1e-6)
-    picture = rng.choice([None, rng.sample(range(1, count + 1), 2)])
-    return check(joints, steps, threshold, picture, rng.random() < 0.2, orientation)
+    picture = rng.choice([None, rng.sample([n for n in range(1, count + 1) if n not in holds], 2)])
+    return check(joints, steps, threshold, picture, rng.random() < 0.2, orientation, holds)
 
 
 check_chosen_arms()
@@ -330,3 +348,8 @@ region_counts = [check_random_arm(random.Random(seed)) for seed in range(40)]
 assert sum(count > 1 for count in region_counts) >= 10, "too few arms have several regions"
 region_counts = [check_random_arm(random.Random(seed), orientation=True) for seed in range(40, 70)]
 assert sum(count > 0 for count in region_counts) >= 20, "too few arms have a region"
+region_counts = [
+    check_random_arm(random.Random(seed), orientation=seed % 2 == 0, may_hold=True)
+    for seed in range(70, 120)
+]
+assert sum(count > 0 for count in region_counts) >= 25, "too few arms have a region"
