@@ -248,6 +248,7 @@ test "--orientation needs a joint for each direction" with scenarios {
   with_tool(() => {
     five_joints = puma.replace(`{"length": 0.4318, "min": -110, "max": 110},`, "")
     expect run_on(five_joints, "--step 30 --orientation") == too_few
+    expect run_on(puma.cut_text("100},").0 + "100}]}", "--step 30 --orientation") == too_few
     for name in ["planar", "elbow", "point"] {
       expect run_command("{name}.json -s 30 --orientation") == too_few
     }
@@ -287,6 +288,8 @@ test "a joint can be held at either limit, and no further" with scenarios {
     for angle in ["-45.000001", "110.000001", "0.0000001", "1e7", "1e99", "", "x", "nan", "1=2"] {
       expect run_command("elbow.json -s 90 --hold 2={angle}") == refused(bad_angle)
     }
+
+    expect run_on(puma, "--step 30 --orientation --hold 1=0,5=100.5") == refused(bad_angle)
   })
 }
 
@@ -332,5 +335,230 @@ test "the picture is over joints that are swept" with scenarios {
       expect run_command("elbow.json -s 90 --hold 2=0 --picture {joints}")
         == refused("--picture takes joints that are swept, and --hold names one of them")
     }
+  })
+}
+
+test "a PUMA's shoulder and elbow are mapped with its wrist held" with scenarios {
+  options = "--step 20 --orientation --hold 1=0,4=0,5=45,6=0 --brief"
+  expected = """
+    Joint   Min  Max  Step  Cells
+        1     0    0  held      1
+        2  -110  110    20     11
+        3  -135  135    20     14
+        4     0    0  held      1
+        5    45   45  held      1
+        6     0    0  held      1
+
+    Sweeping 154 cells with a threshold of 0.000748985.
+    The hand's orientation counts.
+    Found 44 singular cells in 1 region.
+
+    Region 1: 44 cells within [0, 0] [-110, 110] [-135, 135] [0, 0] [45, 45] [0, 0]
+      smallest |determinant| 0.000118113
+      with the joints at (0, 10, 85, 0, 45, 0)
+      and the hand at (-0.042682, -0.15005, 0.686472)
+
+    Joint 3 (up) against joint 2 (across)
+     135 +-------------------------------------------------------+
+     125 |....................11111..............................|
+     105 |....................111111111111111....................|
+      85 |...............111111111111111111111111111111..........|
+      65 |...............111111111111111111111111111111..........|
+      45 |..............................11111....................|
+      25 |..............................1111111111...............|
+       5 |...................................11111...............|
+     -15 |...................................1111111111..........|
+     -35 |........................................11111..........|
+     -55 |11111...................................1111111111.....|
+     -75 |11111........................................11111.....|
+     -95 |1111111111111111111111111111111111111111111111111111111|
+    -115 |.....11111........................................11111|
+    -135 |.....1111111111...................................11111|
+         +-------------------------------------------------------+
+         -110                                                  110
+    . clear   1-9 that region   # a later region   * several regions
+
+    """
+  with_tool(() => {
+    expect run_on(puma, options) == CommandResult { stdout: expected }
+  })
+}
+
+test "a UR5's straight wrist is found, whatever its tool" with scenarios {
+  description = `
+    {"joints": [
+      {"length": 0, "offset": 0.089159, "twist": 90, "min": -180, "max": 180},
+      {"length": -0.425, "min": -180, "max": 180},
+      {"length": -0.39225, "min": 40, "max": 100},
+      {"length": 0, "offset": 0.10915, "twist": 90, "min": -180, "max": 180},
+      {"length": 0, "offset": 0.09465, "twist": -90, "min": -50, "max": 40},
+      {"length": 0, "offset": 0.0823, "min": -180, "max": 180}
+    ]}
+    `
+  options = "--step 22.5 --orientation --hold 6=0,1=0,2=-60,4=-90.25"
+  expected = """
+    Joint     Min     Max  Step  Cells
+        1       0       0  held      1
+        2     -60     -60  held      1
+        3      40     100  22.5      3
+        4  -90.25  -90.25  held      1
+        5     -50      40  22.5      4
+        6       0       0  held      1
+
+    Sweeping 12 cells with a threshold of 0.000776549.
+    The hand's orientation counts.
+    Found 3 singular cells in 1 region.
+
+    Region 1: 3 cells within [0, 0] [-60, -60] [40, 100] [-90.25, -90.25] [-5, 17.5] [0, 0]
+      smallest |determinant| 0.00625636
+      with the joints at (0, -60, 40, -90.25, -5, 0)
+      and the hand at (-0.672377, -0.191137, 0.617408)
+        [0, 0] [-60, -60] [ 40.0,  62.5] [-90.25, -90.25] [ -5.0,  17.5] [0, 0]  0.00625636   changes sign
+        [0, 0] [-60, -60] [ 62.5,  85.0] [-90.25, -90.25] [ -5.0,  17.5] [0, 0]  0.00900793   changes sign
+        [0, 0] [-60, -60] [ 85.0, 100.0] [-90.25, -90.25] [ -5.0,  17.5] [0, 0]  0.00838133   changes sign
+
+    Joint 5 (up) against joint 3 (across)
+       40 +--------------------------------------------------------+
+     17.5 |........................................................|
+       -5 |11111111111111111111111111111111111111111111111111111111|
+    -27.5 |........................................................|
+      -50 |........................................................|
+          +--------------------------------------------------------+
+          40                                                     100
+    . clear   1-9 that region   # a later region   * several regions
+
+    """
+  with_tool(() => {
+    expect run_on(description, options) == CommandResult { stdout: expected }
+
+    tool = `"length": 0.12, "offset": 0.45, "twist": 30`
+    moved = expected.replace("-0.672377, -0.191137, 0.617408", "-0.724845, -0.546979, 0.475187")
+    expect run_on(description.replace(`"length": 0, "offset": 0.0823`, tool), options)
+      == CommandResult { stdout: moved }
+  })
+}
+
+test "a seven-axis arm's held joints still count in the warning" with scenarios {
+  description = `
+    {"joints": [
+      {"length": 0, "offset": 0.34, "twist": -90, "min": -170, "max": 170},
+      {"length": 0, "offset": 0, "twist": 90, "min": 10, "max": 90},
+      {"length": 0, "offset": 0.4, "twist": 90, "min": -170, "max": 170},
+      {"length": 0, "offset": 0, "twist": -90, "min": -39, "max": 41},
+      {"length": 0, "offset": 0.4, "twist": -90, "min": -170, "max": 170},
+      {"length": 0, "offset": 0, "twist": 90, "min": -120, "max": 120},
+      {"length": 0, "offset": 0.126, "twist": 0, "min": -175, "max": 175}
+    ]}
+    `
+  options = "--step 1,40,1,20,1,1,1 --orientation --hold 1=0,3=30,5=20,6=60,7=0 --threshold 0.005 --picture 4 2"
+  expected = """
+    Joint  Min  Max  Step  Cells
+        1    0    0  held      1
+        2   10   90    40      2
+        3   30   30  held      1
+        4  -39   41    20      4
+        5   20   20  held      1
+        6   60   60  held      1
+        7    0    0  held      1
+
+    Sweeping 8 cells with a threshold of 0.005.
+    The hand's orientation counts.
+    Warning: 7 joints move the hand in 6 directions, so the determinant has no sign.
+    A singular pose is found only if a corner near it is below the threshold.
+    Found 4 singular cells in 1 region.
+
+    Region 1: 4 cells within [0, 0] [10, 90] [30, 30] [-19, 21] [20, 20] [60, 60] [0, 0]
+      smallest |determinant| 0.000464087
+      with the joints at (0, 10, 30, 1, 20, 60, 0)
+      and the hand at (0.212327, 0.079542, 1.18062)
+        [0, 0] [10, 50] [30, 30] [-19,   1] [20, 20] [60, 60] [0, 0]  0.000464087  below threshold
+        [0, 0] [50, 90] [30, 30] [-19,   1] [20, 20] [60, 60] [0, 0]  0.00208422   below threshold
+        [0, 0] [10, 50] [30, 30] [  1,  21] [20, 20] [60, 60] [0, 0]  0.000464087  below threshold
+        [0, 0] [50, 90] [30, 30] [  1,  21] [20, 20] [60, 60] [0, 0]  0.00208422   below threshold
+
+    Joint 2 (up) against joint 4 (across)
+    90 +----------------------------------------------------------------+
+    50 |................11111111111111111111111111111111................|
+    10 |................11111111111111111111111111111111................|
+       +----------------------------------------------------------------+
+       -39                                                             41
+    . clear   1-9 that region   # a later region   * several regions
+
+    """
+  with_tool(() => {
+    expect run_on(description, options) == CommandResult { stdout: expected }
+  })
+}
+
+test "a planar arm with its elbow held is drawn over the other two joints" with scenarios {
+  description = `
+    {"joints": [
+      {"length": 0.4, "min": -90, "max": 90},
+      {"length": 0.3, "min": -90, "max": 90},
+      {"length": 0.1, "min": -90, "max": 90}
+    ]}
+    `
+  options = "--step 60 --orientation --hold 2=90"
+  expected = """
+    Joint  Min  Max  Step  Cells
+        1  -90   90    60      3
+        2   90   90  held      1
+        3  -90   90    60      3
+
+    Sweeping 9 cells with a threshold of 0.00049.
+    The hand's orientation counts.
+    Found no singular cells.
+
+    Joint 3 (up) against joint 1 (across)
+     90 +---------------------------------------------------------------+
+     30 |...............................................................|
+    -30 |...............................................................|
+    -90 |...............................................................|
+        +---------------------------------------------------------------+
+        -90                                                            90
+    . clear   1-9 that region   # a later region   * several regions
+
+    """
+  with_tool(() => {
+    expect run_on(description, options) == CommandResult { stdout: expected }
+  })
+}
+
+test "a joint can be held without --orientation" with scenarios {
+  options = "--step 50 --hold 1=160 --brief"
+  expected = """
+    Joint   Min  Max  Step  Cells
+        1   160  160  held      1
+        2   -45  110    50      4
+        3  -135  135    50      6
+
+    Sweeping 24 cells with a threshold of 0.000474552.
+    Found 10 singular cells in 2 regions.
+
+    Region 1: 9 cells within [160, 160] [-45, 110] [-85, 135]
+      smallest |determinant| 0.000726398
+      with the joints at (160, 105, -35)
+      and the hand at (-0.007907, 0.002878, 1.414241)
+
+    Region 2: 1 cell within [160, 160] [-45, 5] [-135, -85]
+      smallest |determinant| 0.00488935
+      with the joints at (160, -45, -135)
+      and the hand at (0.043173, -0.015714, 0.365944)
+
+    Joint 3 (up) against joint 2 (across)
+     135 +--------------------------------------------------+
+     115 |................1111111111111111..................|
+      65 |................11111111111111111111111111111111..|
+      15 |................................1111111111111111..|
+     -35 |11111111111111111111111111111111111111111111111111|
+     -85 |................................................11|
+    -135 |2222222222222222..................................|
+         +--------------------------------------------------+
+         -45                                              110
+    . clear   1-9 that region   # a later region   * several regions
+
+    """
+  with_tool(() => {
+    expect run_on(elbow, options) == CommandResult { stdout: expected }
   })
 }
