@@ -26,11 +26,11 @@ fn Axis.corner_count(self) -> Count { @cell_count() - 1 + @end_count() }
 
 // Cell n runs from edge n to edge n + 1.
 pub fn Axis.edge(self, n: Int) -> Degrees {
-  require 0 <= n <= @cell_count()
+  proved require 0 <= n <= @cell_count()
 
   claim @min <= result <= @max
 
-  if n == @cell_count() { @max } else { @min + @step * n }
+  min(@min + @step * n, @max)
 }
 
 // The cells run from limit to limit. Only a held joint's has no width, and only the last may be

@@ -1,4 +1,5 @@
 // Where the hand is, and how it moves as each joint turns.
+import hint
 import vectors { Vec3, vec3 }
 import extra/dual { Dual, Elementary }
 import ./angles { Configuration, max_joints }
@@ -79,7 +80,7 @@ pub fn Kinematics.hand(self, pose: Configuration) -> Hand {
 
 // If the Jacobian isn't square, this is the product of its singular values, which is never
 // negative. Like a determinant, that's 0 exactly where the Jacobian loses rank.
-pub fn Kinematics.determinant(self, pose: Configuration) -> F64 {
+pub inline fn Kinematics.determinant(self, pose: Configuration) -> F64 {
   match @motion {
     :moving => @moving_determinant(pose)
     :moving_and_turning => {
@@ -137,6 +138,8 @@ fn Column.new(point: Vec3<F64>, axis: Vec3<F64>) -> Column {
 // the axes, and skips the first joint's angle and offset. Otherwise the tool would change how the
 // result is rounded, and with that, which of two corners that tie is reported.
 fn turning_determinant(links: [Link], angles: Configuration, is_planar: Bool) -> F64 {
+  hint.no_inline()  // This keeps it out of the loop that sweeps without it.
+
   var x = vec3(1.0, 0.0, 0.0), y = vec3(0.0, 1.0, 0.0), z = vec3(0.0, 0.0, 1.0)
   var point = Vec3<F64>.zero(), columns = [Column(point, z); max_joints]
   for joint, link in links {

@@ -53,7 +53,7 @@ proof fn stepping_is_accurate(axis: Axis, n: Int) {
 }
 
 proof fn sum_is_accurate(low: Int, high: Int, exact: Int, rounded: F64) {
-  require -1_000_000_000_000 <= low < high <= 1_000_000_000_000, 0 <= exact <= 3_000_000_000_000
+  require -1_000_000_000_000 <= low <= high <= 1_000_000_000_000, 0 <= exact <= 3_000_000_000_000
   require (rounded - F64(exact)).abs() <= F64(exact) * 1e-15
 
   claim (min(F64(low) + rounded, F64(high)) / 1e6 - F64(min(low + exact, high)) / 1e6).abs() <= 1e-8
