@@ -15,9 +15,10 @@ pub data Configuration { degrees: [F64; max_joints] }
 pub Configuration is vector
 
 pub fn Configuration.filled_by(joint_count: Int, degrees_at: fn(Int) -> F64) -> Configuration {
-  require joint_count <= max_joints
+  require 0 <= joint_count <= max_joints
 
   claim every joint in 0..joint_count { identical(result.degrees[joint], degrees_at(joint)) }
+  claim every joint in joint_count..max_joints { identical(result.degrees[joint], 0.0) }
 
   var degrees = [0.0; max_joints]
   for joint in 0..joint_count { degrees[joint] = degrees_at(joint) }

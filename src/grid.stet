@@ -247,6 +247,11 @@ pub fn Grid.pose_at(self, corner: Int) -> Configuration {
     is_near(result.degrees[joint], @corner_angle(corner, joint))
   }
 
+  // A held joint's angle is its exact one, rounded once, with no error from stepping.
+  claim every joint, axis in @axes {
+    if axis.is_held() { result.degrees[joint] == F64(axis.min.units) / 1e6 }
+  }
+
   places = Configuration.filled_by(@axes.size, joint => F64(@corners.place(corner, joint)))
   pose = (@lowest + @step * places).at_most(@highest) / units_per_degree
   prove every joint in 0..@axes.size {

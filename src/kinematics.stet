@@ -126,6 +126,9 @@ data Column { rates: [F64; 6] }
 
 Column is vector
 
+const all_rows = [0, 1, 2, 3, 4, 5]
+const planar_rows = [0, 1, 5]  // along x and y, and about z
+
 // For a joint whose axis passes through `point`. It gives the motion of the hand as a rigid body,
 // measured at the origin.
 fn Column.new(point: Vec3<F64>, axis: Vec3<F64>) -> Column {
@@ -138,7 +141,7 @@ fn Column.new(point: Vec3<F64>, axis: Vec3<F64>) -> Column {
 // the axes, and skips the first joint's angle and offset. Otherwise the tool would change how the
 // result is rounded, and with that, which of two corners that tie is reported.
 fn turning_determinant(links: [Link], angles: Configuration, is_planar: Bool) -> F64 {
-  hint.no_inline()  // This keeps it out of the loop that sweeps without it.
+  hint.no_inline()  // Inlined, this would slow the sweeps in which turning doesn't count.
 
   var x = vec3(1.0, 0.0, 0.0), y = vec3(0.0, 1.0, 0.0), z = vec3(0.0, 0.0, 1.0)
   var point = Vec3<F64>.zero(), columns = [Column(point, z); max_joints]
@@ -159,9 +162,6 @@ fn turning_determinant(links: [Link], angles: Configuration, is_planar: Bool) ->
   if links.size + 1 == rows.size { product } else { product.abs() }
 }
 
-const all_rows = [0, 1, 2, 3, 4, 5]
-const planar_rows = [0, 1, 5]
-
 // Rotates pairs of columns until these rows are 0 beyond the diagonal, and returns the diagonal's
 // product. Such a Givens rotation changes neither the determinant nor the singular values.
 fn triangulate(edit columns: [Column], rows: [Int]) -> F64 {
@@ -181,4 +181,32 @@ fn triangulate(edit columns: [Column], rows: [Int]) -> F64 {
   }
 
   product
+}
+
+// When turning counts, a map doesn't depend on the last joint's length, offset or twist.
+pub proof fn the_tool_is_ignored(a: Arm, b: Arm, pose: Configuration) {
+  require a.joints.size == b.joints.size, a.joints.size >= a.direction_count(:moving_and_turning)
+  require every at, joint in a.joints {
+    other = b.joints[at]
+    if at < a.joints.size - 1 {
+      identical(joint, other)
+    } else {
+      joint.angle_offset == other.angle_offset
+    }
+  }
+
+  claim a.direction_count(:moving_and_turning) == b.direction_count(:moving_and_turning)
+  claim identical(
+    a.determinant_scale(:moving_and_turning),
+    b.determinant_scale(:moving_and_turning),
+  )
+  claim identical(
+    Kinematics(a, :moving_and_turning).determinant(pose),
+    Kinematics(b, :moving_and_turning).determinant(pose),
+  )
+
+  first = Kinematics(a, :moving_and_turning)
+  second = Kinematics(b, :moving_and_turning)
+  prove identical(first.angle_offsets, second.angle_offsets)
+  prove identical(first.links[..first.links.size - 1], second.links[..second.links.size - 1])
 }
