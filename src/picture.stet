@@ -146,10 +146,6 @@ fn plot(grid: Grid, regions: [Region], rows: Blocks, columns: Blocks) -> List<Li
         }
       }
 
-      invariant every done in regions[..at] {
-        every each in done.cells { is_marked(marks, grid, rows, columns, each.number) }
-      }
-
       invariant every each in region.cells[..i] {
         is_marked(marks, grid, rows, columns, each.number)
       }

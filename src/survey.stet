@@ -82,12 +82,14 @@ fn CornerTable.new(space: JointSpace, slice: Slice) -> CornerTable {
   last = space.grid.first_corner(slice.end - 1)
   offsets = space.grid.corner_offsets()
   proof grid.offsets_ascend(space.grid, offsets)
-  proof grid.first_corners_ascend(space.grid, slice.start, slice.end - 1)
   proof grid.offsets_lead_to_corners(space.grid, offsets, slice.end - 1)
+  proof grid.first_corners_ascend(space.grid, slice.start, slice.end - 1)  // No window is empty.
 
   var window_starts = List<Int>(), values = List<Determinant>(), next_corner = first
   for n, offset in offsets {
     invariant window_starts.size == n
+
+    // `values` ends with the window before this one, so any corners that they share are its last.
     invariant next_corner == if n == 0 { first } else { last + offsets[n - 1] + 1 }
     invariant n == 0 or window_starts[n - 1] + last + 1 - first == values.size
 

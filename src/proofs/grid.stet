@@ -42,8 +42,6 @@ proof fn stepping_is_accurate(axis: Axis, n: Int) {
 
   claim is_near(stepped(axis, n), axis.edge(n))
 
-  prove 0 <= axis.step.units * n <= 3_000_000_000_000
-
   sum_is_accurate(
     axis.min.units,
     axis.max.units,
