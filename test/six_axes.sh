@@ -1,0 +1,28 @@
+#!/bin/sh
+# Maps a UR5 on real threads, whole and with joints held.
+set -eu
+
+cat > arm.json <<'END'
+{"joints": [
+  {"length": 0, "offset": 0.089159, "twist": 90, "min": -180, "max": 180},
+  {"length": -0.425, "min": -180, "max": 180},
+  {"length": -0.39225, "min": -180, "max": 180},
+  {"length": 0, "offset": 0.10915, "twist": 90, "min": -180, "max": 180},
+  {"length": 0, "offset": 0.09465, "twist": -90, "min": -180, "max": 180},
+  {"length": 0, "offset": 0.0823, "min": -180, "max": 180}
+]}
+END
+
+# All 15 * 15 * 15 cells in which joint 5 passes 0 have to be marked.
+"$PROGRAM" arm.json --step 360,25,25,25,25,360 --orientation > whole
+test "$(grep -cF '[  -5,   20] [-180,  180]  ' whole)" -eq 3375
+
+# The first and last angles never change the determinant, so holding them finds the same cells.
+cells() { grep '^    \[' "$1" | sed -E 's/^ *\[[^]]*\] //; s/ \[[^]]*\]  /  /'; }
+"$PROGRAM" arm.json --step 25 --orientation --hold 1=17.5,6=-3 > held
+cells whole > whole_cells
+cells held | cmp - whole_cells
+
+"$PROGRAM" arm.json --step 12 --orientation --hold 1=0,6=0 --tasks 1 > alone
+grep -q '^Sweeping 810,000 cells' alone
+"$PROGRAM" arm.json --step 12 --orientation --hold 1=0,6=0 --tasks 3 | cmp - alone
