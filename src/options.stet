@@ -14,9 +14,8 @@ pub data Options {
   hold: List<Text>,       // keep these joints at these angles, as in 1=0,5=-45.5
   threshold: Threshold?,  // mark smaller determinants (default: a thousandth of the arm's scale)
   tasks: TaskCount?,      // how many tasks sweep at once (default: one for each core)
-  // the joints to draw across and up (default: two that are swept, such as 2 3)
-  picture: (Int, Int)?,
-  brief: Bool,  // describe each region without listing its cells
+  picture: (Int, Int)?,   // the joints to draw across and up (default: two swept ones, such as 2 3)
+  brief: Bool,            // describe each region without listing its cells
 }
 
 pub Options is cli.Cli {
