@@ -1,5 +1,4 @@
 // Where the hand is, and how it moves as each joint turns.
-import hint
 import vectors { Vec3, vec3 }
 import extra/dual { Dual, Elementary }
 import ./angles { Configuration, max_joints }
@@ -141,8 +140,6 @@ fn Column.new(point: Vec3<F64>, axis: Vec3<F64>) -> Column {
 // the axes, and skips the first joint's angle and offset. Otherwise the tool would change how the
 // result is rounded, and with that, which of two corners that tie is reported.
 fn turning_determinant(links: [Link], angles: Configuration, is_planar: Bool) -> F64 {
-  hint.no_inline()  // Inlined, this would slow the sweeps in which turning doesn't count.
-
   var x = vec3(1.0, 0.0, 0.0), y = vec3(0.0, 1.0, 0.0), z = vec3(0.0, 0.0, 1.0)
   var point = Vec3<F64>.zero(), columns = [Column(point, z); max_joints]
   for joint, link in links {
