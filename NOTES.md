@@ -12,11 +12,15 @@ None.
 4. Two cells are in one region if, and only if, a chain of singular cells that share faces joins
    them. Touching at an edge or a corner isn't enough.
 5. The smallest determinant that's reported for a region is the smallest at any of its corners.
-6. The picture never shows a part of joint space as clear if it has a singular cell.
+6. The picture never shows a part of joint space as clear if it has a singular cell, even one whose
+   region is left out.
 7. With `--orientation`, changing the tool (the last joint's length, offset or twist) changes nothing
    in the report but the hand's position.
 8. A held joint is at exactly my angle in every pose that's judged, and each such pose has the
    determinant that it has with nothing held. All the other rules hold with joints held.
+9. With `--min-cells N`, every region of N cells or more is listed, and reads exactly as it does
+   without the option, number and all. The picture never shows the number of any other.
+10. If no region is left out, the report is exactly as it is without `--min-cells`.
 
 ## Other rules
 - The hand has three directions, or two if the arm is planar. With `--orientation` it has six, or
@@ -53,3 +57,7 @@ None.
 - A cell that both changes sign and is below the threshold is listed as below the threshold.
 - The picture has at most 64 by 24 blocks, and looks through all the other joints. A row's label is
   the angle at which it starts. Across, the picture is to scale, to within a character.
+- A region that's left out still counts in the picture. A block that has only that region is a `#`,
+  "a later region", and one that it shares with any other is a `*`.
+- The `Left out` line comes straight after the `Found` line, and only if a region is left out.
+- A `--min-cells` that doesn't fit in 63 bits is refused, as a grid of that size is.
