@@ -76,7 +76,7 @@ fn print_regions(space: JointSpace, found: [Region], view: View, is_brief: Bool)
   }
 
   claim before report.totals(counted) { identical(counted, found) }
-  claim before picture.draw(grid, drawn, _) {
+  claim before picture.draw(grid, drawn, _, _) {
     identical(grid, space.grid) and identical(drawn, found)
   }
 
@@ -87,7 +87,7 @@ fn print_regions(space: JointSpace, found: [Region], view: View, is_brief: Bool)
       if not is_brief { report.list_cells(space.grid, region, add) }
     }
 
-    add(picture.draw(space.grid, found, view))
+    add(picture.draw(space.grid, found, found.size, view))
   })
 }
 

@@ -21,10 +21,10 @@ fn Mark.with_region(self, number: Int) -> Mark {
   if self == :clear or self == :region(number) { :region(number) } else { :several }
 }
 
-fn Mark.symbol(self) -> Text {
+fn Mark.symbol(self, listed_count: Size) -> Text {
   match self {
     :clear => "."
-    :region(number) => if number <= 9 { "{number}" } else { "#" }
+    :region(number) => if number <= min(listed_count, 9) { "{number}" } else { "#" }
     :several => "*"
   }
 }
@@ -166,7 +166,9 @@ fn plot(grid: Grid, regions: [Region], rows: Blocks, columns: Blocks) -> List<Li
   marks
 }
 
-pub fn draw(grid: Grid, regions: [Region], view: View) -> Text {
+// The report lists only the first `listed_count` regions, so the others are drawn without their
+// numbers. Leaving them out would show singular cells as clear.
+pub fn draw(grid: Grid, regions: [Region], listed_count: Size, view: View) -> Text {
   // The marks are those of all the regions, over the two joints that were asked for.
   claim plot.calls.size == 1
   claim before plot(plotted_grid, plotted, up, across) {
@@ -192,7 +194,10 @@ pub fn draw(grid: Grid, regions: [Region], view: View) -> Text {
   marks = plot(grid, regions, rows, columns)
   for row, label in reverse labels {
     var symbols = ""
-    for column, mark in marks[row] { symbols.add(mark.symbol().repeat(widths[column])) }
+    for column, mark in marks[row] {
+      symbols.add(mark.symbol(listed_count).repeat(widths[column]))
+    }
+
     text.add("{label.pad_start(margin)} |{symbols}|\n")
   }
 

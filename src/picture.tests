@@ -5,23 +5,25 @@ import ./model
 import ./regions
 
 // The picture of these singular cells, in a grid of one-degree cells.
-fn picture_of(counts: [Int], numbers: [Int], view: View) -> Text {
+fn picture_of(counts: [Int], numbers: [Int], view: View, listed_count: Size? = none) -> Text {
   arm = Arm { joints: counts.map(count => Joint { length: 1.0, min: 0, max: Angle(count) }) }
-  picture_in(Grid.of(arm, counts.map(_ => Step(1))) else panic("it's small"), numbers, view)
+  grid = Grid.of(arm, counts.map(_ => Step(1))) else panic("it's small")
+  picture_in(grid, numbers, view, listed_count)
 }
 
-fn picture_in(grid: Grid, numbers: [Int], view: View) -> Text {
+fn picture_in(grid: Grid, numbers: [Int], view: View, listed_count: Size? = none) -> Text {
   cells = numbers.map(number => {
     SingularCell { number, reason: :changes_sign, corner: 0, smallest: 0.0 }
   })
 
   found = regions.group(model.map_of(grid.cells.size(), cells), grid.cells)
-  draw(grid, found, view)
+  draw(grid, found, listed_count else found.size, view)
 }
 
 // The picture's rows from the top down.
-fn rows_of(counts: [Int], numbers: [Int], view: View) -> List<Text> {
-  picture_of(counts, numbers, view).lines().filter_map(line => Text(try line.split('|').get(1)))
+fn rows_of(counts: [Int], numbers: [Int], view: View, listed_count: Size? = none) -> List<Text> {
+  picture = picture_of(counts, numbers, view, listed_count)
+  picture.lines().filter_map(line => Text(try line.split('|').get(1)))
 }
 
 const first_two = View { across: 0, up: 1 }
@@ -39,6 +41,18 @@ test "regions that lie behind one another, and those after the ninth, have marks
   expect rows_of([1, 1, 3], [0, 2], first_two) == ["*".repeat(64)]
   expect rows_of([64, 1], List.filled_by(11, n => 2 * n), first_two)
     == ["1.2.3.4.5.6.7.8.9.#.#" + ".".repeat(43)]
+}
+
+test "a region that isn't listed has no number, and isn't shown as clear" {
+  specks = List.filled_by(11, n => 2 * n)
+  rest = ".".repeat(43)
+  expect rows_of([64, 1], specks, first_two, listed_count: 0) == ["#.#.#.#.#.#.#.#.#.#.#" + rest]
+  expect rows_of([64, 1], specks, first_two, listed_count: 2) == ["1.2.#.#.#.#.#.#.#.#.#" + rest]
+  expect rows_of([64, 1], specks, first_two, listed_count: 10) == ["1.2.3.4.5.6.7.8.9.#.#" + rest]
+}
+
+test "a region that isn't listed still counts as one of several" {
+  expect rows_of([1, 1, 3], [0, 2], first_two, listed_count: each(0..2)) == ["*".repeat(64)]
 }
 
 test "a row of several cells is labeled with the angle at which its first one starts" {
