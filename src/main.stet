@@ -5,6 +5,7 @@ import io
 import json
 import ./arm
 import ./kinematics { Kinematics }
+import ./lattice { Count }
 import ./merge { SingularMap }
 import ./options { Misuse, Options, TaskCount }
 import ./picture { View }
@@ -55,8 +56,10 @@ fn find_regions(space: JointSpace, task_count: TaskCount) -> List<Region> {
   regions.group(sweep.run(space, sweep.Settings { task_count }), space.grid.cells)
 }
 
-fn print_regions(space: JointSpace, found: [Region], view: View, is_brief: Bool) {
-  // Each region is described once, in order, under the number that the picture gives it.
+fn print_regions(space: JointSpace, found: [Region], view: View, is_brief: Bool, min_cells: Count) {
+  proved require regions.are_in_order(found)
+
+  // Each region that's large enough is described once, in order, under its number among them all.
   claim before report.region_summary(kinematics, grid, number, region) {
     number == report.region_summary.calls.size + 1
       and number <= found.size
@@ -64,7 +67,12 @@ fn print_regions(space: JointSpace, found: [Region], view: View, is_brief: Bool)
       and identical((kinematics, grid), (space.arm, space.grid))
   }
 
-  claim if succeeds { report.region_summary.calls.size == found.size }
+  claim if succeeds {
+    every at, region in found {
+      (at < report.region_summary.calls.size) == (region.cells.size >= min_cells)
+    }
+  }
+
   claim before report.list_cells(grid, region, _) {
     identical(grid, space.grid)
       and last report.region_summary(_, _, _, described) returned _
@@ -72,7 +80,7 @@ fn print_regions(space: JointSpace, found: [Region], view: View, is_brief: Bool)
   }
 
   claim if succeeds {
-    report.list_cells.calls.size == if is_brief { 0 } else { found.size }
+    report.list_cells.calls.size == if is_brief { 0 } else { report.region_summary.calls.size }
   }
 
   claim before report.totals(counted) { identical(counted, found) }
@@ -80,14 +88,17 @@ fn print_regions(space: JointSpace, found: [Region], view: View, is_brief: Bool)
     identical(grid, space.grid) and identical(drawn, found)
   }
 
+  // The largest regions come first, so those that are listed keep their numbers.
+  listed_count = found.find_where(region => region.cells.size < min_cells) else found.size
   io.with_stdout(add => {
     add(report.totals(found))
-    for at, region in found {
+    if listed_count < found.size { add(report.left_out(found.size - listed_count, min_cells)) }
+    for at, region in found[..listed_count] {
       add(report.region_summary(space.arm, space.grid, at + 1, region))
       if not is_brief { report.list_cells(space.grid, region, add) }
     }
 
-    add(picture.draw(space.grid, found, found.size, view))
+    add(picture.draw(space.grid, found, listed_count, view))
   })
 }
 
@@ -111,7 +122,7 @@ fn run(given: Options) {
       and (given.tasks is none or given.tasks == settings.task_count)
   }
 
-  claim before print_regions(space, found, _, _) {
+  claim before print_regions(space, found, _, _, _) {
     any find_regions(swept, _) returned all {
       identical(swept, space) and identical(all[..], found)
     }
@@ -131,7 +142,7 @@ fn run(given: Options) {
 
   space = JointSpace { arm: Kinematics(robot, motion), grid, threshold }
   found = find_regions(space, given.tasks else cores.count())
-  print_regions(space, found, view, given.brief)
+  print_regions(space, found, view, given.brief, given.min_cells)
 }
 
 fn main() -> u8 {

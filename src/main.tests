@@ -562,3 +562,73 @@ test "a joint can be held without --orientation" with scenarios {
     expect run_on(elbow, options) == CommandResult { stdout: expected }
   })
 }
+
+// The report from its Found line up to the picture.
+fn findings(options: Str) -> Text {
+  result = run_command(options)
+  expect result.exit_code == 0 and result.stderr == ""
+  rest = result.stdout.cut_text("\nFound").1 else panic("every report has that line")
+  "Found" + rest.cut_text("\nJoint").0
+}
+
+// The two regions have 66 cells and 5.
+test "--min-cells leaves out the smaller regions, and the rest read as before" with scenarios {
+  found = "Found 71 singular cells in 2 regions.\n"
+  with_tool(() => {
+    for options in ["elbow.json -s 360,5,10", "elbow.json -s 360,5,10 --brief"] {
+      first_region = findings(options).trim_prefix(found).cut_text("\nRegion 2").0
+      expect first_region.starts_with("\nRegion 1: 66 cells")
+      for count in [6, 66] {
+        expect findings("{options} --min-cells {count}")
+          == "{found}Left out 1 region with fewer than {count} cells.\n{first_region}"
+      }
+
+      for (count, written) in [(67, "67"), (Int.max_value(), "9,223,372,036,854,775,807")] {
+        expect findings("{options} --min-cells {count}")
+          == "{found}Left out 2 regions with fewer than {written} cells.\n"
+      }
+    }
+  })
+}
+
+test "if --min-cells leaves nothing out, the report is as before" with scenarios {
+  with_tool(() => {
+    report = run_command("elbow.json -s 360,5,10")
+    expect run_command("elbow.json -s 360,5,10 --min-cells 1") == report
+    expect run_command("elbow.json -s 360,5,10 --min-cells 5") == report
+    expect run_command("flat.json -s 360 --min-cells 1000") == run_command("flat.json -s 360")
+  })
+}
+
+test "a region that's left out is drawn, but without its number" with scenarios {
+  with_tool(() => {
+    lines = run_command("elbow.json -s 50 --hold 1=0 --min-cells 2").stdout
+      .lines()
+      .map(line => Text(line))
+    expect lines.filter(line => line.ends_with("|")) == [
+      " 115 |................1111111111111111..................|",
+      "  65 |................11111111111111111111111111111111..|",
+      "  15 |................................1111111111111111..|",
+      " -35 |11111111111111111111111111111111111111111111111111|",
+      " -85 |................................................11|",
+      "-135 |################..................................|",
+    ]
+  })
+}
+
+test "--min-cells has to be a whole number, and at least 1" with scenarios {
+  with_tool(() => {
+    for count in ["0", "-1"] {
+      expect run_on(puma, "--step 90 --min-cells {count}")
+        == refused("--min-cells must be at least 1 (see --help)")
+    }
+
+    for count in ["2.5", "x", "1,000", `""`] {
+      expect run_on(puma, "--step 90 --min-cells {count}")
+        == refused("--min-cells has to be an integer (see --help)")
+    }
+
+    expect run_on(puma, "--step 90 --min-cells 9223372036854775808")
+      == refused("--min-cells is out of range (see --help)")
+  })
+}

@@ -3,6 +3,7 @@ import cli
 import ./angles { Angle, Degrees }
 import ./arm { Arm, Motion }
 import ./grid { Grid, Holds, Step }
+import ./lattice { Count }
 import ./picture { View }
 import ./verdict { Threshold }
 
@@ -16,6 +17,7 @@ pub data Options {
   tasks: TaskCount?,      // how many tasks sweep at once (default: one for each core)
   picture: (Int, Int)?,   // the joints to draw across and up (default: two swept ones, such as 2 3)
   brief: Bool,            // describe each region without listing its cells
+  min_cells: Count = 1,   // leave out each region that has fewer than N cells
 }
 
 pub Options is cli.Cli {
@@ -26,6 +28,7 @@ pub Options is cli.Cli {
   tasks as "-j --tasks N"
   picture as "-p --picture ACROSS UP"
   brief as "-b --brief"
+  min_cells as "--min-cells N"
 }
 
 pub type TaskCount = Int where it >= 1

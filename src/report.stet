@@ -43,6 +43,11 @@ pub fn totals(regions: [Region]) -> Text {
   "Found {cells} in {regions.size.with_noun("region", "regions")}.\n"
 }
 
+pub fn left_out(region_count: Int, min_cells: Int) -> Text {
+  regions = region_count.with_noun("region", "regions")
+  "Left out {regions} with fewer than {min_cells.with_noun("cell", "cells")}.\n"
+}
+
 // A region's size and extent, and the pose at which it's nearest to singular.
 pub fn region_summary(arm: Kinematics, grid: Grid, number: Int, region: Region) -> Text {
   extents = List.filled_by(grid.axes.size, joint => {
