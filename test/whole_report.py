@@ -4,6 +4,7 @@
 The model shares nothing with the program. Its floats round differently, so a determinant or a
 position only has to be near the model's, and any corner that ties for the smallest may be named.
 """
+import functools
 import itertools
 import json
 import math
@@ -151,6 +152,11 @@ class Model:
         assert is_near, f"{text} should be {expected}"
 
 
+@functools.cache
+def pattern(template):
+    return re.compile(re.escape(template).replace("%", "(.*)"))
+
+
 class Lines:
     def __init__(self, text):
         self.rest = iter(text.split("\n"))
@@ -163,7 +169,7 @@ class Lines:
     def read(self, template):
         """Returns what the next line has in place of each % in the template."""
         printed = next(self.rest)
-        found = re.fullmatch(re.escape(template).replace("%", "(.*)"), printed)
+        found = pattern(template).fullmatch(printed)
         assert found, f"\nexpected: {template}\n printed: {printed}"
         return found.groups()
 
@@ -227,13 +233,15 @@ def blocks(count, limit):
     return [range(start, start + size) for start in range(0, count, size)]
 
 
-def check_picture(lines, model, regions, across, up):
+def check_picture(lines, model, regions, min_cells, across, up):
     rows, columns = blocks(model.counts[up], 24), blocks(model.counts[across], 64)
     shadows = [{(cell[up], cell[across]) for cell in region} for region in regions]
 
     def symbol(row, column):
         block = set(itertools.product(row, column))
         numbers = [number for number, shadow in enumerate(shadows, 1) if shadow & block]
+        if len(numbers) == 1 and len(regions[numbers[0] - 1]) < min_cells:
+            return "#"
         return "*" if len(numbers) > 1 else ".123456789#"[min(sum(numbers), 10)]
 
     top = plain(model.edges[up][-1])
@@ -255,8 +263,24 @@ def check_picture(lines, model, regions, across, up):
     lines.expect(". clear   1-9 that region   # a later region   * several regions")
 
 
+def check_report(lines, model, regions, min_cells, brief, across, up):
+    check_heading(lines, model)
+    cells = counted(len(model.singular), "singular cell")
+    total = f"{cells} in {counted(len(regions), 'region')}"
+    lines.expect(f"Found {total if regions else 'no singular cells'}.")
+    if specks := sum(len(region) < min_cells for region in regions):
+        lines.expect(f"Left out {counted(specks, 'region')} with fewer than {min_cells:,} cells.")
+    for number, region in enumerate(regions, 1):
+        if len(region) >= min_cells:
+            check_summary(lines, model, number, region)
+            if not brief:
+                check_cells(lines, model, region)
+    check_picture(lines, model, regions, min_cells, across - 1, up - 1)
+    assert list(lines.rest) == [""], "the report goes on after the picture"
+
+
 def check(joints, steps, threshold=None, picture=None, brief=False, orientation=False, holds={}):
-    """Checks one run's whole report, and returns its number of regions."""
+    """Checks the whole report, with and without --min-cells, and returns its number of regions."""
     with open("arm.json", "w") as file:
         json.dump({"joints": joints}, file)
 
@@ -266,26 +290,22 @@ def check(joints, steps, threshold=None, picture=None, brief=False, orientation=
     options += ["--brief"] if brief else []
     options += ["--orientation"] if orientation else []
     options += ["--hold", ",".join(f"{n}={angle}" for n, angle in holds.items())] if holds else []
-    lines = Lines(subprocess.check_output([os.environ["PROGRAM"], "arm.json", *options], text=True))
 
     model = Model(joints, steps, threshold, orientation, holds)
     regions = model.regions()
     swept = [number for number in range(1, len(joints) + 1) if number not in holds]
     across, up = picture or (swept if len(swept) == 2 else [n for n in swept if n > 1][:2])
-    try:
-        check_heading(lines, model)
-        cells = counted(len(model.singular), "singular cell")
-        total = f"{cells} in {counted(len(regions), 'region')}"
-        lines.expect(f"Found {total if regions else 'no singular cells'}.")
-        for number, region in enumerate(regions, 1):
-            check_summary(lines, model, number, region)
-            if not brief:
-                check_cells(lines, model, region)
-        check_picture(lines, model, regions, across - 1, up - 1)
-        assert list(lines.rest) == [""], "the report goes on after the picture"
-    except Exception:
-        print("with", json.dumps({"joints": joints}), *options)
-        raise
+
+    # These put --min-cells at the middle region's size, and just above it.
+    middle = len(regions[len(regions) // 2]) if regions else 1
+    for min_cells in None, middle, middle + 1:
+        given = options + (["--min-cells", str(min_cells)] if min_cells else [])
+        report = subprocess.check_output([os.environ["PROGRAM"], "arm.json", *given], text=True)
+        try:
+            check_report(Lines(report), model, regions, min_cells or 1, brief, across, up)
+        except Exception:
+            print("with", json.dumps({"joints": joints}), *given)
+            raise
     return len(regions)
 
 
