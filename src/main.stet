@@ -84,8 +84,21 @@ fn print_regions(space: JointSpace, found: [Region], view: View, is_brief: Bool,
   }
 
   claim before report.totals(counted) { identical(counted, found) }
-  claim before picture.draw(grid, drawn, _, _) {
-    identical(grid, space.grid) and identical(drawn, found)
+
+  // The picture has all the regions, but may only number those that were described.
+  claim before picture.draw(grid, drawn, numbered, _) {
+    identical(grid, space.grid)
+      and identical(drawn, found)
+      and numbered == report.region_summary.calls.size
+  }
+
+  // The report says how many regions are left out, if any are.
+  claim before report.left_out(count, limit) {
+    count == found.count(region => region.cells.size < min_cells) and limit == min_cells
+  }
+
+  claim if succeeds {
+    report.left_out.calls.size == if report.region_summary.calls.size < found.size { 1 } else { 0 }
   }
 
   // The largest regions come first, so those that are listed keep their numbers.
@@ -122,8 +135,8 @@ fn run(given: Options) {
       and (given.tasks is none or given.tasks == settings.task_count)
   }
 
-  claim before print_regions(space, found, _, _, _) {
-    any find_regions(swept, _) returned all {
+  claim before print_regions(space, found, _, _, min_cells) {
+    min_cells == given.min_cells and any find_regions(swept, _) returned all {
       identical(swept, space) and identical(all[..], found)
     }
   }

@@ -22,6 +22,14 @@ fn Mark.with_region(self, number: Int) -> Mark {
 }
 
 fn Mark.symbol(self, listed_count: Size) -> Text {
+  claim (result == ".") == (self is :clear)
+
+  // The only number that's ever shown is that of the block's own region, and only if it's listed.
+  claim result == "."
+    or result == "#"
+    or result == "*"
+    or (self is :region(number) and number <= listed_count and result == "{number}")
+
   match self {
     :clear => "."
     :region(number) => if number <= min(listed_count, 9) { "{number}" } else { "#" }
@@ -177,6 +185,8 @@ pub fn draw(grid: Grid, regions: [Region], listed_count: Size, view: View) -> Te
       and (up.joint, up.axis) == (view.up, grid.axes[view.up])
       and (across.joint, across.axis) == (view.across, grid.axes[view.across])
   }
+
+  claim before Mark.symbol(_, count) { count == listed_count }
 
   rows = Blocks(grid, view.up, max_rows)
   columns = Blocks(grid, view.across, max_columns)
