@@ -18,6 +18,7 @@ lists the singular cells by connected region, with a coarse picture over two joi
 | `--tasks N` | How many tasks sweep at once. The default is one for each core |
 | `--picture ACROSS UP` | The swept joints to draw, counted from 1. The default is the first two after joint 1, or both if only two are swept |
 | `--brief` | Describes each region without listing its cells |
+| `--min-cells N` | Leaves out each region that has fewer than N cells. N is a whole number, at least 1, and the default is 1 |
 
 It exits with 0 whether or not it finds singular cells, and with 2 if an option or the description
 can't be used, or the report can't be written.
@@ -92,6 +93,18 @@ the singular poses apart, hold all but two joints:
 The rows are the wrist, in line at 0 and ±180 degrees. The columns are the elbow, straight at 0 and
 folded at ±180, and the wrist passing over the base, near -56.
 
+## Leaving out the specks
+When only the threshold marks cells, a map breaks up into specks. To read about just the big regions:
+
+    tmp/main examples/ur5.json --step 10 --hold 1=0,6=0 --min-cells 1000 --brief
+
+    Found 40,864 singular cells in 27 regions.
+    Left out 24 regions with fewer than 1,000 cells.
+
+The `Found` line still counts everything, and the regions that are listed read as they do without the
+option. A region that's left out is still singular, so the picture still draws it, but never with
+its number. It's a `#`, or a `*` where it shares a block with another region.
+
 ## What's proved, and what's tested
 The proofs run from the arm that was read to the regions that are handed over to be printed. They
 take the arm's determinant at a pose as given, and say nothing of a run that fails or panics.
@@ -116,10 +129,14 @@ Proved:
   in grid order.
 - A region's smallest determinant is the smallest at any of its corners, and is the one at the
   corner that's named.
-- Each region is handed over to be printed once, in order, with the number that the picture uses.
+- Each region of `--min-cells` cells or more is handed over to be printed once, whole and in order,
+  with its number among all the regions, and no other is. The `Found` line is given every region.
+  The `Left out` line is asked for only if some are left out, and then once, with the right count.
 - A block of the picture is marked clear if it has no singular cell, with a region's number if it
   has cells of just that region, and otherwise as having several. The angle that's worked out for a
   row's label is the one at which its cells start.
+- Regions that are left out are marked too. A block's symbol is `.` only if it's marked clear, and is
+  a number only if that's its own region's, and the region is listed.
 
 Checked at run time, by a panic: every determinant is finite, and each slice that reaches the
 collector is one of this sweep's and hasn't come before. The proof about the map relies on those
@@ -131,7 +148,8 @@ Only tested:
 - That a sweep finishes, with as many tasks at once as were asked for. It's run under simulated
   schedules and on real threads.
 - That a sweep of any size starts in little memory.
+- That `--min-cells` changes no byte of a region that's listed, or of a report with none left out.
 - Reading the description and the options, the default threshold, and what's refused.
 - All of the text: the totals, each region's extent, pose and hand, each cell's line, how numbers
-  are written, and the picture's symbols and layout, including that it's to scale.
+  are written, and the rest of the picture's symbols and layout, including that it's to scale.
   test/whole_report.py compares every line with a separate model's, for chosen arms and random ones.
