@@ -106,41 +106,41 @@ option. A region that's left out is still singular, so the picture still draws i
 its number. It's a `#`, or a `*` where it shares a block with another region.
 
 ## What's proved, and what's tested
-The proofs run from the arm that was read to the regions that are handed over to be printed. They
-take the arm's determinant at a pose as given, and say nothing of a run that fails or panics.
 src/space.stet states the rules for a cell, and `find_regions` in src/main.stet those for regions.
+The proofs all have these limits:
+- They take the determinant as the program works it out, rounding and all. At a singular pose that
+  may not be quite 0, so a very small `--threshold` can miss the pose, as 1e-9 does for a UR5 that's
+  measured in millimeters.
+- They start after the description and the options are read, and end before the report is written.
+  So they cover what's found and what's chosen for the report, but not its text.
+- They say nothing of a run that fails or panics.
 
 Proved:
-- Each swept joint's cells run from limit to limit with no gap or overlap. Each cell of the grid has
-  exactly one number, is in exactly one slice of the work, and is judged once when that is swept.
-- A held joint has one cell, within its limits, and is at its angle in every pose that's judged, with
-  no error but that of writing the angle as a float. The determinant is the whole arm's, whatever is
-  held. Reading the joints and angles from `--hold` is only tested.
-- With `--orientation`, the last joint's length, offset and twist change neither the determinant at
-  any pose, to the last bit, nor the reach that sets the default threshold. That the report then
-  differs only in the hand's position is only tested.
-- The regions hold just the cells within the limits whose determinant changes sign between two of
-  their own corners, or is below the threshold at one. Each cell has the right reason, and its own
-  smallest determinant. The pose that's used for a corner is within 1e-8 degrees of the exact one.
-- The map of singular cells is the same for any number of tasks, any size of slice and any order of
-  arrival.
-- No cell is in two regions, or twice in one. Cells that share a face are in the same region, and no
-  region has a part that shares no face with the rest. The largest region comes first, and ties are
-  in grid order.
-- A region's smallest determinant is the smallest at any of its corners, and is the one at the
-  corner that's named.
-- Each region of `--min-cells` cells or more is handed over to be printed once, whole and in order,
-  with its number among all the regions, and no other is. The `Found` line is given every region.
-  The `Left out` line is asked for only if some are left out, and then once, with the right count.
-- A block of the picture is marked clear if it has no singular cell, with a region's number if it
-  has cells of just that region, and otherwise as having several. The angle that's worked out for a
-  row's label is the one at which its cells start.
-- Regions that are left out are marked too. A block's symbol is `.` only if it's marked clear, and is
-  a number only if that's its own region's, and the region is listed.
+- Each swept joint's cells run from limit to limit with no gap or overlap.
+- Each cell is in exactly one slice of the work, and sweeping a slice judges each of its cells once.
+- Each corner is judged at a pose within 1e-8 degrees of the exact one.
+- A held joint has one cell, within its limits. It's at its angle in every pose that's judged, as
+  nearly as a float can hold that. The determinant is the whole arm's, whatever is held.
+- With `--orientation`, the last joint's length, offset and twist don't change the determinant at any
+  pose, or the reach that sets the default threshold.
+- The regions hold just the cells whose determinant changes sign between two of their corners, or has
+  a magnitude below the threshold at one. Each cell has the right reason and smallest determinant.
+- The singular cells are the same for any number of tasks, any size of slice and any order in which
+  the slices finish.
+- Each singular cell is in one region, once. Two cells are in the same region just when a chain of
+  singular cells that share faces joins them. A joint's two ends don't meet, even at -180 and 180.
+- The largest region comes first, and those of one size are in grid order.
+- A region's smallest determinant has the smallest magnitude at any of its corners, and is the one
+  at the corner that's named.
+- Just the regions of `--min-cells` cells or more are chosen for the report: each once, whole, in
+  order, and with the number that it has without the option. The rest are counted correctly for the
+  `Left out` line, which is chosen only if there are any.
+- The symbol that's chosen for a block of the picture is `.` just when the block has no singular
+  cell, even of a region that's left out. It's a number only if the block's singular cells are all in
+  that region, and the region is listed. Drawing each symbol in its place is only tested.
 
-Checked at run time, by a panic: every determinant is finite, and each slice that reaches the
-collector is one of this sweep's and hasn't come before. The proof about the map relies on those
-checks, since it can't see through the mailbox.
+Checked on every run, which panics otherwise: each determinant is finite, and each slice that's
+merged belongs to this sweep and hasn't been merged before. The proofs rely on those checks.
 
 Only tested:
 - The hand's position, the Jacobian and the determinant, with and without `--orientation`, against
@@ -148,8 +148,10 @@ Only tested:
 - That a sweep finishes, with as many tasks at once as were asked for. It's run under simulated
   schedules and on real threads.
 - That a sweep of any size starts in little memory.
+- That with `--orientation`, changing the tool changes only the hand's position in the report.
 - That `--min-cells` changes no byte of a region that's listed, or of a report with none left out.
-- Reading the description and the options, the default threshold, and what's refused.
-- All of the text: the totals, each region's extent, pose and hand, each cell's line, how numbers
-  are written, and the rest of the picture's symbols and layout, including that it's to scale.
+- Reading the description and the options, such as `--step` and `--hold`, the default threshold, and
+  what's refused.
+- All of the text: the totals, each region's extent, pose and hand, each cell's line, and how numbers
+  are written. That includes the picture's labels and scale, and when it shows a number, `#` or `*`.
   test/whole_report.py compares every line with a separate model's, for chosen arms and random ones.
