@@ -41,3 +41,47 @@ asks for just the cells that hold a singular pose. The smaller the unit of lengt
   and a closed standard output.
 - 107 million cells (8 s, and 9 s with `--tasks 100000`), 13 million singular cells (750 MB),
   11,111 regions, seven and eight joints, and grids with millions of cells along one joint.
+
+## 2027-01-07, at dd756dc
+
+A second look at the same code, where the review above didn't go. Its bug is still there.
+
+### Bug: if two axes are nearly parallel, the default threshold can mark every cell
+A calibrated arm's axes are never quite parallel, so its Denavit-Hartenberg table can have huge
+offsets that cancel. There's no warning, though the threshold is printed, and it exits with 0.
+
+- **Input:** examples/ur5.json with joint 3's axis tilted by 0.1 degrees, which moved the hand by
+  less than a millimeter in each of 3,000 random poses. Joints 2 and 3 become:
+
+      { "length": 0, "offset": 243.506816, "twist": 0.1, "angle_offset": 90, "min": -180, "max": 180 },
+      { "length": -0.39225, "offset": -243.507187, "angle_offset": -90, "min": -180, "max": 180 },
+
+  Run it with `--step 22.5 --orientation --hold 1=0,2=-60,4=-90,6=0 --brief`.
+- **Right:** 124 of the 256 cells, as for the UR5 itself, and as this arm gives with the UR5's
+  `--threshold 0.000776549`. README.md says that the default is a thousandth of the arm's reach cubed,
+  and this arm reaches less than a meter from its shoulder.
+- **Got:** a threshold of 115501, as for a reach of 487 meters. All 256 cells are singular, and the
+  picture is solid. With `--step 10 --hold 1=0,6=0`, all 1,679,616 are, where the UR5 has 40,864.
+  That follows NOTES.md's recipe for the reach, but no owner would want the answer.
+
+### Bug: fine steps on early joints and coarse ones on later joints take gigabytes
+- **Input:** `examples/ur5.json --step 360,0.1,0.1,360,180,360 --threshold 1e-9 --brief`, which is 26
+  million cells, none of them singular.
+- **Right:** some tens of megabytes, and about a minute on four cores. README.md says that memory goes
+  to singular cells, at 60 bytes each, and a megabyte or two each minute. With 0.09375 in place of 0.1
+  there are more cells, 29 million, and that takes 15 MB and 74 s.
+- **Got:** 1,587 MB and 145 s, with fewer than three cores busy on average. It grows with the grid, since
+  0.25 in place of 0.1 takes 259 MB. Under test/huge.sh's `STET_MEMORY=200M`, that one stops with
+  "task stopped: Memory" and exit code 101, while the larger grid of 0.234375 finishes.
+  It happens with `--orientation` too, and with joints held: `--hold 1=0,6=0 --step 1,0.1,0.1,360,180,1`
+  takes 399 MB.
+
+### Tried, with nothing else found
+- Random arms of 2 to 8 joints, each described in six other ways, 1,386 comparisons in all: three other
+  units, thousands of extra turns in the angles, a link measured backward, and offsets slid along
+  parallel axes. The cells, regions and picture always matched at the default threshold.
+- Slices of a Puma 560 and a seven-joint KUKA iiwa, looked at beside their known singular poses.
+- Options that are repeated, joined to their values or put before the file, and angles written with
+  exponents, quotes or extra zeros. A repeated option other than `--hold` takes its last value.
+- SIGINT, SIGTERM and SIGHUP during a sweep, a 70 s suspension, a reader that stalls for 70 s, and a
+  non-blocking pipe. The signals end it with no `Found` line, and the rest change no byte.
