@@ -843,3 +843,56 @@ test "with no singular cells, nothing is said to be left out" with scenarios {
     expect run_on(description, options) == CommandResult { stdout: expected }
   })
 }
+
+const ur5_slice = "--step 22.5 --orientation --hold 1=0,2=-60,4=-90,6=0"
+
+// Joint 3's axis is tilted by 0.1 degrees, which moves the hand by under a millimeter.
+test "a calibrated UR5 has the UR5's singular cells" with scenarios {
+  calibrated = ur5
+    .replace(`-0.425`, `0, "offset": 243.506816, "twist": 0.1, "angle_offset": 90`)
+    .replace(`-0.39225`, `-0.39225, "offset": -243.507187, "angle_offset": -90`)
+  with_tool(() => {
+    expect run_on(calibrated, "{ur5_slice} --brief").stdout
+      .contains("Found 124 singular cells in 1 region.")
+  })
+}
+
+test "a UR5 with the least tilt that can be written has the UR5's threshold" with scenarios {
+  description = `
+    {"joints": [
+      {"length": 0, "offset": 0.089159, "twist": 90, "min": -180, "max": 180},
+      {"length": 0, "offset": 24350706.29306, "twist": 1e-06, "angle_offset": 90, "min": -180, "max": 180},
+      {"length": -0.39225, "offset": -24350706.29306, "angle_offset": -90, "min": 45, "max": 135},
+      {"length": 0, "offset": 0.10915, "twist": 90, "min": -180, "max": 180},
+      {"length": 0, "offset": 0.09465, "twist": -90, "min": 45, "max": 135},
+      {"length": 0, "offset": 0.0823, "min": -180, "max": 180}
+    ]}
+    `
+  expected = """
+    Joint  Min  Max  Step  Cells
+        1    0    0  held      1
+        2  -60  -60  held      1
+        3   45  135  22.5      4
+        4  -90  -90  held      1
+        5   45  135  22.5      4
+        6    0    0  held      1
+
+    Sweeping 16 cells with a threshold of 0.000776549.
+    The hand's orientation counts.
+    Found no singular cells.
+
+    Joint 5 (up) against joint 3 (across)
+      135 +----------------------------------------------------------------+
+    112.5 |................................................................|
+       90 |................................................................|
+     67.5 |................................................................|
+       45 |................................................................|
+          +----------------------------------------------------------------+
+          45                                                             135
+    . clear   1-9 that region   # a later region   * several regions
+
+    """
+  with_tool(() => {
+    expect run_on(description, ur5_slice) == CommandResult { stdout: expected }
+  })
+}
