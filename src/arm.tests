@@ -1,3 +1,8 @@
+import vectors
+import ./kinematics { Kinematics }
+import ./angles { Configuration }
+import ./model { TiltChoice }
+
 fn with_second_joint(fields: Str) -> Text {
   `{"joints":[{"length":1,"min":0,"max":90},{` + fields + `}]}`
 }
@@ -86,4 +91,43 @@ test "with turning, the reach ends at the last joint's axis" {
   // The last three axes are parallel, so none of their offsets counts.
   expect Arm { joints: [base, bent, bent, link, link, link] }.determinant_scale(:moving_and_turning)
     == 16.0.powi(3)
+}
+
+type Span = Int where -3 <= it <= 3
+type Whole = Int where -180 <= it <= 180
+type TwistChoice = Int where 0 <= it < 8
+const nominal_twists: [Angle; 8] = [0, 0, 180, -180, 360, 90, -30, 135]
+
+data Calibrated { length: Span, offset: Span, twist: TwistChoice, tilt: TiltChoice?, toward: Whole }
+type CalibratedArm = List<Calibrated> where 2 <= it.size <= 8
+
+fn hand_of(arm: Arm) -> vectors.Vec3<F64> {
+  Kinematics(arm, :moving).hand(Configuration.of(arm.joints, _ => 40.0)).position
+}
+
+test "tilting parallel axes changes the reach no more than it can move the hand" (
+  drawn: CalibratedArm,
+) {
+  joints = drawn.map(link => Joint {
+    length: F64(link.length),
+    offset: F64(link.offset),
+    twist: nominal_twists[link.twist],
+    min: 0,
+    max: 90,
+  })
+
+  size = joints.sum(joint => joint.length.abs() + joint.offset.abs())
+  var tilted = copy joints, furthest = 1e-6  // Offsets of 1e8 are written to about this.
+  for at, link in drawn[..drawn.size - 1] {
+    if nominal_twists[link.twist] % 180 != 0 { continue }
+    tilt = model.slight_tilts[link.tilt else continue]
+    model.tilt(edit tilted, at, tilt, link.toward)
+    furthest += size * F64(tilt).abs().to_radians()
+  }
+
+  (nominal, calibrated) = (Arm { joints }, Arm { joints: tilted })
+  expect (hand_of(calibrated) - hand_of(nominal)).length() <= furthest
+  for motion in Motion.all {
+    expect calibrated.reach(motion).is_near(nominal.reach(motion), furthest)
+  }
 }
