@@ -21,6 +21,8 @@ None.
 9. With `--min-cells N`, every region of N cells or more is listed, and reads exactly as it does
    without the option, number and all. The picture never shows the number of any other.
 10. If no region is left out, the report is exactly as it is without `--min-cells`.
+11. A slight tilt between parallel axes changes the reach only slightly, however large the offsets
+    become.
 
 ## Other rules
 - The hand has three directions, or two if the arm is planar. With `--orientation` it has six, or
@@ -43,6 +45,11 @@ None.
   offset. An offset along the first axis only lifts the hand, so it's left out.
 - With `--orientation`, the reach ends at the last joint's axis. It leaves out the last length, and
   all the offsets in the last run of parallel axes.
+- For the reach, axes within 10 degrees of parallel are in one run, and those 30 or more from it
+  aren't. In between, the reach moves evenly from the one reading to the other.
+- Between tilted axes, a link's length is the distance across to the next axis, from where the run
+  has got to. The first run is measured level with its end. If, with `--orientation`, it's the only
+  run, it's measured from the base instead, so then an offset along the first axis counts slightly.
 - A held joint still counts in the Jacobian, the warning and the default threshold. Its `--step` has
   to be valid, and changes nothing. Its angle is written with just the decimal places that it needs.
 - `--hold` is refused for a joint that the arm doesn't have or that's held twice, for an angle outside

@@ -45,6 +45,9 @@ arm with two joints, or any other with three. With it, that's three joints or si
 fewer is refused. With any other number, only the threshold marks cells, and the report warns of
 that. Any sweep can miss what happens between corners.
 
+A calibrated arm's table can be used as it is. Where two axes are nearly parallel, it has huge
+offsets that cancel, and those don't count in the reach.
+
 ## Mapping a six-axis arm
 examples/ur5.json is the table that Universal Robots publishes for the UR5, copied row for row, with
 each joint limited to one turn.

@@ -9,6 +9,19 @@ pub type Degrees = Decimal(6)
 pub type Angle = Degrees
   where -1_000_000 <= it <= 1_000_000, "must be from -1000000 to 1000000 degrees"
 
+// Splits an angle into whole half turns and the rest, which is from -90 up to 90 degrees.
+pub fn half_turns(angle: Angle) -> (Int, Degrees) {
+  count = (angle + 90).units.floor_div(Degrees(180).units)
+  (count, angle - Degrees(180) * count)
+}
+
+// The sine is exactly 0 at a multiple of 180 degrees, and has all its digits near one.
+pub fn sin_cos(angle: Angle) -> (F64, F64) {
+  (count, rest) = half_turns(angle)
+  radians = F64(rest).to_radians()
+  if count % 2 == 0 { (radians.sin(), radians.cos()) } else { (-radians.sin(), -radians.cos()) }
+}
+
 // An angle in degrees for each joint. The places past an arm's last joint aren't used.
 pub data Configuration { degrees: [F64; max_joints] }
 

@@ -1,6 +1,7 @@
 // An arm's description: a chain of turning joints, in standard Denavit-Hartenberg form.
 import json { Json }
 import ./angles { Angle, max_joints }
+import ./chain
 
 // The bound keeps every determinant finite.
 pub type Distance = F64 where it.abs() <= 1e9, "must be from -1e9 to 1e9"
@@ -59,27 +60,14 @@ pub fn Arm.determinant_scale(self, motion: Motion) -> F64 {
   @reach(motion).powi(min(@joints.size, @direction_count(:moving)))
 }
 
-// Each run of joints with parallel axes counts as one link. Only the sum of its offsets matters,
-// since a description may share that among its joints in any way.
-fn Arm.reach(self, motion: Motion) -> F64 {
-  var reach = 0.0, length = 0.0, offset = 0.0, is_first_run = true
-  for at, joint in @joints {
-    // If turning counts, the reach ends at the last joint's axis, with no offset along that.
-    if motion is :moving_and_turning and at == @joints.size - 1 { return reach + length }
+fn Arm.reach(self, motion: Motion) -> F64 { chain.reach(@chain(motion)) }
 
-    length += joint.length.abs()
-    offset += joint.offset
-    if at < @joints.size - 1 and joint.is_parallel_to_next() {
-      if joint.twist % 360 != 0 { offset = -offset }  // The next axis points the other way.
-      continue
-    }
+// The links that the determinant depends on. If turning counts, they end at the last joint's axis.
+pub fn Arm.chain(self, motion: Motion) -> List<Joint> {
+  last = @joints.size - 1
+  var links = copy @joints[..last]
 
-    // An offset along the first axis only lifts the hand.
-    reach += if is_first_run { length } else { length.hypot(offset) }
-    length = 0.0
-    offset = 0.0
-    is_first_run = false
-  }
-
-  reach
+  // The last twist only turns the hand. A right angle makes the last link end its run, at the hand.
+  if motion is :moving { links.push(Joint { ..@joints[last], twist: 90 }) }
+  links
 }
