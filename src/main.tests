@@ -896,3 +896,171 @@ test "a UR5 with the least tilt that can be written has the UR5's threshold" wit
     expect run_on(description, ur5_slice) == CommandResult { stdout: expected }
   })
 }
+
+test "a tiny threshold finds all of a straight wrist, in millimeters" with scenarios {
+  description = `
+    {"joints": [
+      {"length": 0, "offset": 89.159, "twist": 90, "min": -180, "max": 180},
+      {"length": -425.0, "min": -180, "max": 180},
+      {"length": -392.25, "min": -180, "max": 180},
+      {"length": 0, "offset": 109.15, "twist": 90, "min": -180, "max": 180},
+      {"length": 0, "offset": 94.65, "twist": -90, "min": -180, "max": 180},
+      {"length": 0, "offset": 82.3, "min": -180, "max": 180}
+    ]}
+    `
+  expected = """
+    Joint   Min  Max  Step  Cells
+        1     0    0  held      1
+        2   -60  -60  held      1
+        3  -180  180  22.5     16
+        4   -90  -90  held      1
+        5  -180  180  22.5     16
+        6     0    0  held      1
+
+    Sweeping 256 cells with a threshold of 1e-09.
+    The hand's orientation counts.
+    Found 124 singular cells in 1 region.
+
+    Region 1: 124 cells within [0, 0] [-60, -60] [-180, 180] [-90, -90] [-180, 180] [0, 0]
+      smallest |determinant| 0
+      with the joints at (0, -60, -180, -90, -180, 0)
+      and the hand at (30.95, -26.85, 35.552028)
+
+    Joint 5 (up) against joint 3 (across)
+       180 +----------------------------------------------------------------+
+     157.5 |1111111111111111111111111111111111111111111111111111111111111111|
+       135 |1111................1111....11111111........................1111|
+     112.5 |1111................1111....11111111........................1111|
+        90 |1111................1111....11111111........................1111|
+      67.5 |1111................1111....11111111........................1111|
+        45 |1111................1111....11111111........................1111|
+      22.5 |1111................1111....11111111........................1111|
+         0 |1111111111111111111111111111111111111111111111111111111111111111|
+     -22.5 |1111111111111111111111111111111111111111111111111111111111111111|
+       -45 |1111................1111....11111111........................1111|
+     -67.5 |1111................1111....11111111........................1111|
+       -90 |1111................1111....11111111........................1111|
+    -112.5 |1111................1111....11111111........................1111|
+      -135 |1111................1111....11111111........................1111|
+    -157.5 |1111................1111....11111111........................1111|
+      -180 |1111111111111111111111111111111111111111111111111111111111111111|
+           +----------------------------------------------------------------+
+           -180                                                           180
+    . clear   1-9 that region   # a later region   * several regions
+
+    """
+  with_tool(() => {
+    expect run_on(description, "{ur5_slice} --threshold 1e-9 --brief")
+      == CommandResult { stdout: expected }
+  })
+}
+
+test "a straight elbow's determinant reads 0, and is below any threshold" with scenarios {
+  expected = """
+    Joint   Min  Max  Step  Cells
+        1   -90   90    30      6
+        2  -150  150    30     10
+
+    Sweeping 60 cells with a threshold of 1e-20.
+    Found 12 singular cells in 1 region.
+
+    Region 1: 12 cells within [-90, 90] [-30, 30]
+      smallest |determinant| 0
+      with the joints at (-90, 0)
+      and the hand at (0, -0.7, 0)
+        [-90, -60] [ -30,    0]  0            below threshold
+        [-60, -30] [ -30,    0]  0            below threshold
+        [-30,   0] [ -30,    0]  0            below threshold
+        [  0,  30] [ -30,    0]  0            below threshold
+        [ 30,  60] [ -30,    0]  0            below threshold
+        [ 60,  90] [ -30,    0]  0            below threshold
+        [-90, -60] [   0,   30]  0            below threshold
+        [-60, -30] [   0,   30]  0            below threshold
+        [-30,   0] [   0,   30]  0            below threshold
+        [  0,  30] [   0,   30]  0            below threshold
+        [ 30,  60] [   0,   30]  0            below threshold
+        [ 60,  90] [   0,   30]  0            below threshold
+
+    Joint 2 (up) against joint 1 (across)
+     150 +------------------------------------------------------------+
+     120 |............................................................|
+      90 |............................................................|
+      60 |............................................................|
+      30 |............................................................|
+       0 |111111111111111111111111111111111111111111111111111111111111|
+     -30 |111111111111111111111111111111111111111111111111111111111111|
+     -60 |............................................................|
+     -90 |............................................................|
+    -120 |............................................................|
+    -150 |............................................................|
+         +------------------------------------------------------------+
+         -90                                                         90
+    . clear   1-9 that region   # a later region   * several regions
+
+    """
+  with_tool(() => {
+    expect run_command("planar.json --step 30 --threshold 1e-20")
+      == CommandResult { stdout: expected }
+  })
+}
+
+test "so is a folded elbow's" with scenarios {
+  description = `
+    {"joints": [{"length": 1, "min": -90, "max": 90}, {"length": 1, "min": -180, "max": 180}]}
+    `
+  expected = """
+    Joint   Min  Max  Step  Cells
+        1   -90   90    90      2
+        2  -180  180    90      4
+
+    Sweeping 8 cells with a threshold of 1e-20.
+    Found 8 singular cells in 1 region.
+
+    Region 1: 8 cells within [-90, 90] [-180, 180]
+      smallest |determinant| 0
+      with the joints at (-90, -180)
+      and the hand at (0, 0, 0)
+
+    Joint 2 (up) against joint 1 (across)
+     180 +----------------------------------------------------------------+
+      90 |1111111111111111111111111111111111111111111111111111111111111111|
+       0 |1111111111111111111111111111111111111111111111111111111111111111|
+     -90 |1111111111111111111111111111111111111111111111111111111111111111|
+    -180 |1111111111111111111111111111111111111111111111111111111111111111|
+         +----------------------------------------------------------------+
+         -90                                                             90
+    . clear   1-9 that region   # a later region   * several regions
+
+    """
+  with_tool(() => {
+    expect run_on(description, "--step 90 --threshold 1e-20 --brief")
+      == CommandResult { stdout: expected }
+  })
+}
+
+// At the lower limit, the determinant is 0.12 sin(0.00001 degrees), or 2.0944e-8.
+test "a determinant that's small, but not 0, still counts" with scenarios {
+  description = planar.replace(`"min": -150, "max": 150`, `"min": 1e-05, "max": 90`)
+  expected = """
+    Joint      Min  Max  Step  Cells
+        1      -90   90    45      4
+        2  0.00001   90    45      2
+
+    Sweeping 8 cells with a threshold of 1e-08.
+    Found no singular cells.
+
+    Joint 2 (up) against joint 1 (across)
+          90 +----------------------------------------------------------------+
+    45.00001 |................................................................|
+     0.00001 |................................................................|
+             +----------------------------------------------------------------+
+             -90                                                             90
+    . clear   1-9 that region   # a later region   * several regions
+
+    """
+  with_tool(() => {
+    expect run_on(description, "--step 45 --threshold 1e-8") == CommandResult { stdout: expected }
+    expect run_on(description, "--step 45 --threshold 2.1e-8").stdout
+      .contains("smallest |determinant| 2.0944e-08\n")
+  })
+}
