@@ -1004,7 +1004,7 @@ test "a straight elbow's determinant reads 0, and is below any threshold" with s
   })
 }
 
-test "so is a folded elbow's" with scenarios {
+test "a folded elbow's determinant reads 0, and is below any threshold" with scenarios {
   description = `
     {"joints": [{"length": 1, "min": -90, "max": 90}, {"length": 1, "min": -180, "max": 180}]}
     `

@@ -1,3 +1,7 @@
+import ./angles { Angle }
+import ./arm { Arm, Joint, Motion }
+import ./grid { Grid, Step }
+import ./kinematics { Kinematics }
 import ./model { SmallArm }
 import ./verdict { Reason }
 
@@ -44,4 +48,50 @@ test "a held joint needs half the corners that one wide cell does" {
 
 fn table_size(small: SmallArm, slice: Slice) -> Int {
   CornerTable(small.space(), slice).values.size
+}
+
+type Hundredths = Int where -100 <= it <= 100
+type Whole = Int where -180 <= it <= 180
+type Quarters = Int where -2 <= it <= 2
+type Exponent = Int where -9 <= it <= 9
+data DrawnJoint { length: Hundredths, offset: Hundredths, twist: Quarters, angle: Whole }
+data DrawnArm { joints: [DrawnJoint; 8], spare: Size, unit: Exponent, is_planar: Bool }
+
+// An arm whose lower limits are a singular pose, or none if the drawn one can't be made so. Axes
+// that are parallel and in a straight line can only move the hand one way, and turn it one way.
+// So this straightens enough of the last joints that the rest can't make up for them.
+fn straightened(drawn: DrawnArm, motion: Motion) -> Arm? {
+  bent_count = if drawn.is_planar { 0 } else if motion is :moving { 1 } else { 3 }
+  fewest = bent_count + if motion is :moving { 2 } else { 3 }
+  unit = 10.0.powi(drawn.unit) / 100.0
+  var joints = List<Joint>()
+  for at, joint in drawn.joints[..fewest + drawn.spare % (9 - fewest)] {
+    angle = Angle(if at > bent_count { 180 * (joint.angle % 2) } else { joint.angle })
+    joints.push(Joint {
+      length: F64(joint.length) * unit,
+      offset: F64(joint.offset) * unit,
+      twist: Angle(joint.twist * if at < bent_count { 90 } else { 180 }),
+      min: angle,
+      max: angle + 10,
+    })
+  }
+
+  arm = Arm { joints }
+  if arm.is_planar() == drawn.is_planar { arm } else { none }
+}
+
+// Each joint has one cell, so there's only one in all.
+fn only_cell(arm: Arm, motion: Motion, threshold: F64) -> SingularCell? {
+  grid = Grid.of(arm, arm.joints.map(_ => Step(360))) else panic("it's small")
+  space = JointSpace { arm: Kinematics(arm, motion), grid, threshold }
+  survey(space, Slice { start: 0, end: 1 }).cells.first()
+}
+
+test "an exactly singular corner marks its cell, for any arm, unit and threshold" (
+  drawn: DrawnArm,
+) {
+  motion = each(Motion.all)
+  arm = straightened(drawn, motion) else return
+  expect only_cell(arm, motion, each(5e-324, 1e-20, 1.0))
+    == SingularCell { number: 0, reason: :below_threshold, corner: 0, smallest: 0.0 }
 }
