@@ -23,6 +23,8 @@ None.
 10. If no region is left out, the report is exactly as it is without `--min-cells`.
 11. A slight tilt between parallel axes changes the reach only slightly, however large the offsets
     become.
+12. A cell with an exactly singular corner is never shown as clear, whatever my threshold or unit of
+    length, within the limit that README.md gives.
 
 ## Other rules
 - The hand has three directions, or two if the arm is planar. With `--orientation` it has six, or

@@ -3,6 +3,7 @@ import vectors { Vec3, vec3 }
 import extra/dual { Dual, Elementary }
 import ./angles { Configuration, max_joints }
 import ./arm { Arm, Motion }
+import ./verdict { Magnitude }
 
 // A number, with its derivative with respect to each joint's angle in radians.
 type Tracked = Dual<F64, max_joints>
@@ -15,12 +16,16 @@ fn Link.bits(self) -> [u64; 4] {
   [@length.bits(), @offset.bits(), @sin_twist.bits(), @cos_twist.bits()]
 }
 
+// As a fraction of a determinant's scale. Rounding moves one by about a thousandth of this.
+const finest_detail = 1e-12
+
 // An arm, with all that doesn't depend on its pose worked out once.
 pub type Kinematics {
   links: List<Link>,
   angle_offsets: Configuration,
   is_planar: Bool,
   motion: Motion,
+  pub readonly resolution: Magnitude,  // a determinant's detail up to this size doesn't count
 } where links.size <= max_joints
 
 pub fn Kinematics.new(arm: Arm, motion: Motion) -> Kinematics {
@@ -41,6 +46,7 @@ pub fn Kinematics.new(arm: Arm, motion: Motion) -> Kinematics {
     angle_offsets: Configuration.of(arm.joints, joint => F64(joint.angle_offset)),
     is_planar: arm.is_planar(),
     motion,
+    resolution: arm.determinant_scale(motion) * finest_detail,
   }
 }
 
@@ -50,6 +56,7 @@ pub fn Kinematics.is_identical(self, other: Kinematics) -> Bool {
     and @angle_offsets.is_identical(other.angle_offsets)
     and @is_planar == other.is_planar
     and @motion == other.motion
+    and @resolution.bits() == other.resolution.bits()
 }
 
 // The hand's position, and the Jacobian's column for each joint: the hand's velocity when that
@@ -79,13 +86,16 @@ pub fn Kinematics.hand(self, pose: Configuration) -> Hand {
 
 // If the Jacobian isn't square, this is the product of its singular values, which is never
 // negative. Like a determinant, that's 0 exactly where the Jacobian loses rank.
+// Rounding leaves it only near 0 there, so whatever is within the resolution of 0 is taken as 0.
 pub inline fn Kinematics.determinant(self, pose: Configuration) -> F64 {
-  match @motion {
+  value = match @motion {
     :moving => @moving_determinant(pose)
     :moving_and_turning => {
       turning_determinant(@links[..@links.size - 1], pose + @angle_offsets, @is_planar)
     }
   }
+
+  if value.abs() <= @resolution { 0.0 } else { value }
 }
 
 fn Kinematics.moving_determinant(self, pose: Configuration) -> F64 {
