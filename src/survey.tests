@@ -95,3 +95,32 @@ test "an exactly singular corner marks its cell, for any arm, unit and threshold
   expect only_cell(arm, motion, each(5e-324, 1e-20, 1.0))
     == SingularCell { number: 0, reason: :below_threshold, corner: 0, smallest: 0.0 }
 }
+
+fn bare() -> Joint { Joint { length: 0.0, min: 0, max: 10 } }
+
+fn is_exactly_singular(joints: List<Joint>, motion: Motion) -> Bool {
+  only_cell(Arm { joints }, motion, 1e-20)?.smallest == 0.0
+}
+
+test "a straight elbow is found below a huge offset" {
+  upper = Joint { ..bare(), length: 0.4, twist: 180 }
+  expect is_exactly_singular([upper, Joint { ..bare(), length: 0.3, offset: 1e9 }], :moving)
+}
+
+test "a folded elbow is found after thousands of turns" {
+  var joints = List.filled(8, bare())
+  joints[3].length = 1.0
+  joints[6] = Joint { length: -1.0, angle_offset: 485_639.9, min: 485_820.1, max: 485_830 }
+  expect is_exactly_singular(joints, :moving)
+}
+
+test "a straight arm is found on a base whose two axes are all but parallel" {
+  var joints = List.filled(7, bare())
+  joints[0].length = -0.05
+  joints[1].twist = -90
+  joints[2] = Joint { ..bare(), twist: 90, angle_offset: 15 }
+  joints[3].angle_offset = 3
+  joints[5].length = 0.01
+  model.tilt(edit joints, 0, -0.000001, -33)
+  expect is_exactly_singular(joints, :moving_and_turning)
+}
