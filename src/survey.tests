@@ -2,7 +2,7 @@ import ./angles { Angle }
 import ./arm { Arm, Joint, Motion }
 import ./grid { Grid, Step }
 import ./kinematics { Kinematics }
-import ./model { SmallArm }
+import ./model { SmallArm, TiltChoice }
 import ./verdict { Reason }
 
 fn check_slice(small: SmallArm, expected: [SingularCell], slice: Slice) {
@@ -54,7 +54,18 @@ type Hundredths = Int where -100 <= it <= 100
 type Whole = Int where -180 <= it <= 180
 type Quarters = Int where -2 <= it <= 2
 type Exponent = Int where -9 <= it <= 9
-data DrawnJoint { length: Hundredths, offset: Hundredths, twist: Quarters, angle: Whole }
+type Turns = Int where -2700 <= it <= 2700
+
+data DrawnJoint {
+  length: Hundredths,
+  offset: Hundredths,
+  twist: Quarters,
+  angle: Whole,
+  turns: Turns,       // added to both the joint's angle and its angle_offset
+  slide: Exponent?,   // how far the link is moved along its axes, if they're parallel
+  tilt: TiltChoice?,  // of parallel axes that aren't among those that are straightened
+}
+
 data DrawnArm { joints: [DrawnJoint; 8], spare: Size, unit: Exponent, is_planar: Bool }
 
 // An arm whose lower limits are a singular pose, or none if the drawn one can't be made so. Axes
@@ -67,13 +78,28 @@ fn straightened(drawn: DrawnArm, motion: Motion) -> Arm? {
   var joints = List<Joint>()
   for at, joint in drawn.joints[..fewest + drawn.spare % (9 - fewest)] {
     angle = Angle(if at > bent_count { 180 * (joint.angle % 2) } else { joint.angle })
+    turns = Angle(360 * joint.turns)
     joints.push(Joint {
       length: F64(joint.length) * unit,
       offset: F64(joint.offset) * unit,
       twist: Angle(joint.twist * if at < bent_count { 90 } else { 180 }),
-      min: angle,
-      max: angle + 10,
+      angle_offset: turns - 0.1,
+      min: turns + 0.1 + angle,
+      max: turns + 10 + angle,
     })
+  }
+
+  for at, joint in drawn.joints[..joints.size - 1] {
+    if joints[at].twist % 180 != 0 { continue }
+
+    // Both are kept small enough that no offset passes the limit of 1e9.
+    if at < bent_count and drawn.unit <= 0 and joint.tilt is some(choice) {
+      model.tilt(edit joints, at, model.slight_tilts[choice], joint.angle)
+    } else if drawn.unit < 9 and joint.slide is some(exponent) {
+      slide = 10.0.powi(exponent) / 4.0
+      joints[at].offset += slide
+      joints[at + 1].offset -= if joints[at].twist % 360 == 0 { slide } else { -slide }
+    }
   }
 
   arm = Arm { joints }
