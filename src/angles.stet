@@ -1,9 +1,13 @@
 // Angles, which are in degrees wherever a user sees them.
+import arrays
+import math { tau }
 
 pub const max_joints = 8
 
 // An exact angle, so that counting a range's cells never depends on how a float rounds.
 pub type Degrees = Decimal(6)
+
+pub const units_per_degree = F64(Degrees(1).units)
 
 // An angle that a user gives. The bound keeps sums of them exact, even as floats.
 pub type Angle = Degrees
@@ -45,6 +49,16 @@ pub fn Configuration.of<T>(items: [T], degrees_of: fn(T) -> F64) -> Configuratio
 // Unlike `==`, this tells 0 from -0.
 pub fn Configuration.is_identical(self, other: Configuration) -> Bool {
   every joint, angle in @degrees { angle.bits() == other.degrees[joint].bits() }
+}
+
+// Takes each angle as the nearest Degrees, and drops its whole turns. Both steps are exact, so a
+// huge angle's sine is as accurate as a small one's.
+pub fn Configuration.radians(self) -> [F64; max_joints] {
+  turn = 360.0 * units_per_degree
+  arrays.map(@degrees, angle => {
+    units = (angle * units_per_degree).round_half_even()
+    (units - (units / turn).round_half_even() * turn) * (tau / turn)
+  })
 }
 
 // Multiplies joint by joint.

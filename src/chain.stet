@@ -30,6 +30,43 @@ fn heights(links: [Joint], level: Int?) -> List<F64> {
   found
 }
 
+// The way from one axis's anchor to the next one's, in the frame that the joint turns, and then the
+// twist. Anchors stay near the arm, so no huge offsets have to cancel as a pose is worked out.
+pub data Link { length: F64, side: F64, rise: F64, sin_twist: F64, cos_twist: F64 }
+
+// `lift` is how far the first anchor is along its axis.
+pub data Anchored { lift: F64, links: List<Link> }
+
+pub fn Anchored.new(links: [Joint]) -> Anchored {
+  claim result.links.size == links.size
+
+  link_heights = heights(links, links.find_where(link => parallelism(link) < 1.0))
+  Anchored {
+    lift: links[0].offset - link_heights[0],
+    links: List.filled_by(links.size, at => {
+      (sin_twist, cos_twist) = angles.sin_cos(links[at].twist)
+      aside = link_heights[at] * sin_twist
+      Link {
+        length: links[at].length,
+        side: aside * cos_twist,
+        rise: aside * sin_twist,
+        sin_twist,
+        cos_twist,
+      }
+    }),
+  }
+}
+
+pub fn Anchored.is_identical(self, other: Anchored) -> Bool {
+  @lift.bits() == other.lift.bits()
+    and @links.size == other.links.size
+    and every at, link in @links { link.bits() == other.links[at].bits() }
+}
+
+fn Link.bits(self) -> [u64; 5] {
+  [@length.bits(), @side.bits(), @rise.bits(), @sin_twist.bits(), @cos_twist.bits()]
+}
+
 // The distances from each anchor to the next, added up. Between parallel axes, that's the length.
 fn stretched_length(links: [Joint], link_heights: [F64]) -> F64 {
   var length = 0.0

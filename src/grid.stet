@@ -1,5 +1,5 @@
 // Splits joint space into cells. Cells and their corners are known by their numbers in a Lattice.
-import ./angles { Angle, Configuration, Degrees, max_joints }
+import ./angles { Angle, Configuration, Degrees, max_joints, units_per_degree }
 import ./arm { Arm }
 import ./lattice { Count, Lattice }
 
@@ -78,8 +78,6 @@ pub type Grid {
       and identical(@highest.degrees[joint], F64(axis.max.units))
       and identical(@step.degrees[joint], F64(axis.step.units))
   }
-
-const units_per_degree = F64(Degrees(1).units)
 
 // The angle of each joint that's held. Joints are counted from 0.
 pub type Holds = Map<Int, Angle>

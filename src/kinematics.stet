@@ -3,6 +3,7 @@ import vectors { Vec3, vec3 }
 import extra/dual { Dual, Elementary }
 import ./angles { Configuration, max_joints }
 import ./arm { Arm, Motion }
+import ./chain { Anchored, Link }
 import ./verdict { Magnitude }
 
 // A number, with its derivative with respect to each joint's angle in radians.
@@ -10,39 +11,25 @@ type Tracked = Dual<F64, max_joints>
 
 fn fixed(value: F64) -> Tracked { Dual { v: value, d: [0.0; max_joints] } }
 
-data Link { length: F64, offset: F64, sin_twist: F64, cos_twist: F64 }
-
-fn Link.bits(self) -> [u64; 4] {
-  [@length.bits(), @offset.bits(), @sin_twist.bits(), @cos_twist.bits()]
-}
-
 // As a fraction of a determinant's scale. Rounding moves one by about a thousandth of this.
 const finest_detail = 1e-12
 
 // An arm, with all that doesn't depend on its pose worked out once.
 pub type Kinematics {
-  links: List<Link>,
+  to_hand: Anchored,
+  to_last_axis: Anchored,
   angle_offsets: Configuration,
   is_planar: Bool,
   motion: Motion,
   pub readonly resolution: Magnitude,  // a determinant's detail up to this size doesn't count
-} where links.size <= max_joints
+} where to_hand.links.size <= max_joints
 
 pub fn Kinematics.new(arm: Arm, motion: Motion) -> Kinematics {
   require motion is :moving or arm.joints.size >= arm.direction_count(motion)
 
-  links = arm.joints.map(joint => {
-    twist = F64(joint.twist).to_radians()
-    Link {
-      length: joint.length,
-      offset: joint.offset,
-      sin_twist: twist.sin(),
-      cos_twist: twist.cos(),
-    }
-  })
-
   Kinematics {
-    links,
+    to_hand: Anchored(arm.chain(:moving)),
+    to_last_axis: Anchored(arm.chain(:moving_and_turning)),
     angle_offsets: Configuration.of(arm.joints, joint => F64(joint.angle_offset)),
     is_planar: arm.is_planar(),
     motion,
@@ -51,8 +38,8 @@ pub fn Kinematics.new(arm: Arm, motion: Motion) -> Kinematics {
 }
 
 pub fn Kinematics.is_identical(self, other: Kinematics) -> Bool {
-  @links.size == other.links.size
-    and (every joint, link in @links { link.bits() == other.links[joint].bits() })
+  @to_hand.is_identical(other.to_hand)
+    and @to_last_axis.is_identical(other.to_last_axis)
     and @angle_offsets.is_identical(other.angle_offsets)
     and @is_planar == other.is_planar
     and @motion == other.motion
@@ -64,16 +51,14 @@ pub fn Kinematics.is_identical(self, other: Kinematics) -> Bool {
 pub data Hand { position: Vec3<F64>, jacobian: [Vec3<F64>; max_joints] }
 
 pub fn Kinematics.hand(self, pose: Configuration) -> Hand {
-  var radians = (pose + @angle_offsets).degrees
-  for edit angle in radians { angle = angle.to_radians() }
-  turns = Dual.variables(radians)
+  turns = Dual.variables((pose + @angle_offsets).radians())
 
   // Carry the hand from the last link's frame down to the base, a joint at a time.
   var x = fixed(0.0), y = fixed(0.0), z = fixed(0.0)
-  for joint, link in reverse @links {
+  for joint, link in reverse @to_hand.links {
     along = x + fixed(link.length)
-    across = y * link.cos_twist - z * link.sin_twist
-    z = y * link.sin_twist + z * link.cos_twist + fixed(link.offset)
+    across = y * link.cos_twist - z * link.sin_twist + fixed(link.side)
+    z = y * link.sin_twist + z * link.cos_twist + fixed(link.rise)
     (sin, cos) = turns[joint].sin_cos()
     x = along * cos - across * sin
     y = along * sin + across * cos
@@ -81,7 +66,7 @@ pub fn Kinematics.hand(self, pose: Configuration) -> Hand {
 
   var jacobian = [Vec3<F64>.zero(); max_joints]
   for joint in 0..max_joints { jacobian[joint] = vec3(x.d[joint], y.d[joint], z.d[joint]) }
-  Hand { position: vec3(x.v, y.v, z.v), jacobian }
+  Hand { position: vec3(x.v, y.v, z.v + @to_hand.lift), jacobian }
 }
 
 // If the Jacobian isn't square, this is the product of its singular values, which is never
@@ -91,7 +76,7 @@ pub inline fn Kinematics.determinant(self, pose: Configuration) -> F64 {
   value = match @motion {
     :moving => @moving_determinant(pose)
     :moving_and_turning => {
-      turning_determinant(@links[..@links.size - 1], pose + @angle_offsets, @is_planar)
+      turning_determinant(@to_last_axis.links, (pose + @angle_offsets).radians(), @is_planar)
     }
   }
 
@@ -100,7 +85,7 @@ pub inline fn Kinematics.determinant(self, pose: Configuration) -> F64 {
 
 fn Kinematics.moving_determinant(self, pose: Configuration) -> F64 {
   hand = @hand(pose)
-  match hand.jacobian[..@links.size] {
+  match hand.jacobian[..@to_hand.links.size] {
     [a, b] => if @is_planar { a.cross(b).z } else { a.cross(b).length() }
     [a, b, c] if not @is_planar => a.cross(b).dot(c)
     columns => if @is_planar { spanned_area(columns) } else { spanned_volume(columns) }
@@ -147,19 +132,18 @@ fn Column.new(point: Vec3<F64>, axis: Vec3<F64>) -> Column {
 
 // Once turning counts, the determinant is the same wherever the hand's motion is measured, so it
 // depends only on how the joints' axes lie among themselves. This is given just the links between
-// the axes, and skips the first joint's angle and offset. Otherwise the tool would change how the
-// result is rounded, and with that, which of two corners that tie is reported.
-fn turning_determinant(links: [Link], angles: Configuration, is_planar: Bool) -> F64 {
+// the axes, and skips the first joint's angle, so that neither that nor the tool changes even how
+// the result is rounded.
+fn turning_determinant(links: [Link], radians: [F64; max_joints], is_planar: Bool) -> F64 {
   var x = vec3(1.0, 0.0, 0.0), y = vec3(0.0, 1.0, 0.0), z = vec3(0.0, 0.0, 1.0)
   var point = Vec3<F64>.zero(), columns = [Column(point, z); max_joints]
   for joint, link in links {
     if joint > 0 {
-      (sin, cos) = angles.degrees[joint].to_radians().sin_cos()
+      (sin, cos) = radians[joint].sin_cos()
       (x, y) = (x * cos + y * sin, y * cos - x * sin)
-      point += z * link.offset
     }
 
-    point += x * link.length
+    point += x * link.length + y * link.side + z * link.rise
     (y, z) = (y * link.cos_twist + z * link.sin_twist, z * link.cos_twist - y * link.sin_twist)
     columns[joint + 1] = Column(point, z)
   }
@@ -212,8 +196,9 @@ pub proof fn the_tool_is_ignored(a: Arm, b: Arm, pose: Configuration) {
     Kinematics(b, :moving_and_turning).determinant(pose),
   )
 
+  prove identical(a.chain(:moving_and_turning), b.chain(:moving_and_turning))
+
   first = Kinematics(a, :moving_and_turning)
   second = Kinematics(b, :moving_and_turning)
   prove identical(first.angle_offsets, second.angle_offsets)
-  prove identical(first.links[..first.links.size - 1], second.links[..second.links.size - 1])
 }
