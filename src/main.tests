@@ -1064,3 +1064,46 @@ test "a determinant that's small, but not 0, still counts" with scenarios {
       .contains("smallest |determinant| 2.0944e-08\n")
   })
 }
+
+// Its magnitude is exactly 0.06 where joint 2 is at 30 or 150 degrees, on either side of 0.
+test "a determinant that equals the threshold isn't below it" with scenarios {
+  expected = """
+    Joint   Min  Max  Step  Cells
+        1   -90   90    10     18
+        2  -150  150    10     30
+
+    Sweeping 540 cells with a threshold of 0.06.
+    Found 108 singular cells in 1 region.
+
+    Region 1: 108 cells within [-90, 90] [-30, 30]
+      smallest |determinant| 0
+      with the joints at (-90, 0)
+      and the hand at (0, -0.7, 0)
+
+    Joint 2 (up) against joint 1 (across)
+     150 +------------------------------------------------------+
+     130 |......................................................|
+     110 |......................................................|
+      90 |......................................................|
+      70 |......................................................|
+      50 |......................................................|
+      30 |......................................................|
+      10 |111111111111111111111111111111111111111111111111111111|
+     -10 |111111111111111111111111111111111111111111111111111111|
+     -30 |111111111111111111111111111111111111111111111111111111|
+     -50 |......................................................|
+     -70 |......................................................|
+     -90 |......................................................|
+    -110 |......................................................|
+    -130 |......................................................|
+    -150 |......................................................|
+         +------------------------------------------------------+
+         -90                                                   90
+    . clear   1-9 that region   # a later region   * several regions
+
+    """
+  with_tool(() => {
+    expect run_command("planar.json --step 10 --threshold 0.06 --brief")
+      == CommandResult { stdout: expected }
+  })
+}
