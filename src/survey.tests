@@ -150,3 +150,35 @@ test "a straight arm is found on a base whose two axes are all but parallel" {
   model.tilt(edit joints, 0, -0.000001, -33)
   expect is_exactly_singular(joints, :moving_and_turning)
 }
+
+// An arm with two to four joints, or six if its turning counts, and one small cell.
+fn posed(drawn: DrawnArm, motion: Motion, unit: F64) -> Arm {
+  count = if motion is :moving { 2 + drawn.spare % 3 } else { 6 }
+  Arm {
+    joints: drawn.joints[..count].map(joint => Joint {
+      length: F64(joint.length) * unit / 100.0,
+      offset: F64(joint.offset) * unit / 100.0,
+      twist: Angle(90 * joint.twist),
+      min: Angle(joint.angle),
+      max: Angle(joint.angle + 1),
+    }),
+  }
+}
+
+// The twin is the same arm in another unit, turned about its first joint, so it rounds otherwise.
+test "a threshold marks a cell if it's clearly above the determinant, and not if it's equal" (
+  drawn: DrawnArm,
+  turn: Whole,
+) {
+  motion = each(Motion.all)
+  arm = posed(drawn, motion, 1.0)
+  smallest = only_cell(arm, motion, 1e9)?.smallest else panic("every cell is below that")
+  if smallest == 0.0 { return }
+
+  var twin = posed(drawn, motion, 10.0.powi(drawn.unit))
+  twin.joints[0].angle_offset = Angle(turn)
+  scale = twin.determinant_scale(motion)
+  equal = smallest / arm.determinant_scale(motion) * scale
+  expect only_cell(twin, motion, equal)?.reason != :below_threshold
+  expect only_cell(twin, motion, equal + scale * 2e-12)?.reason == :below_threshold
+}
