@@ -5,7 +5,8 @@ None.
 
 ## Rules that must always hold
 1. A cell is marked singular if, and only if, the determinant changes sign between two of its
-   corners, or its smallest magnitude at a corner is below the threshold.
+   corners, or its smallest magnitude at a corner is below the threshold. Detail that's finer than
+   a trillionth of the reach cubed, or squared, doesn't count, as README.md says.
 2. I get the same map however many tasks I use, and whatever order their slices finish in.
 3. Every cell inside my joint limits is evaluated exactly once, and no cell reaches outside them.
    A joint that I hold has just one cell, from its angle to its angle.

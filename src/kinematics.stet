@@ -4,7 +4,7 @@ import extra/dual { Dual, Elementary }
 import ./angles { Configuration, max_joints }
 import ./arm { Arm, Motion }
 import ./chain { Anchored, Link }
-import ./verdict { Magnitude }
+import ./verdict { Resolution }
 
 // A number, with its derivative with respect to each joint's angle in radians.
 type Tracked = Dual<F64, max_joints>
@@ -21,7 +21,7 @@ pub type Kinematics {
   angle_offsets: Configuration,
   is_planar: Bool,
   motion: Motion,
-  pub readonly resolution: Magnitude,  // a determinant's detail up to this size doesn't count
+  pub readonly resolution: Resolution,
 } where to_hand.links.size <= max_joints
 
 pub fn Kinematics.new(arm: Arm, motion: Motion) -> Kinematics {
@@ -51,7 +51,11 @@ pub fn Kinematics.is_identical(self, other: Kinematics) -> Bool {
 pub data Hand { position: Vec3<F64>, jacobian: [Vec3<F64>; max_joints] }
 
 pub fn Kinematics.hand(self, pose: Configuration) -> Hand {
-  turns = Dual.variables((pose + @angle_offsets).radians())
+  @hand_at((pose + @angle_offsets).radians())
+}
+
+fn Kinematics.hand_at(self, radians: [F64; max_joints]) -> Hand {
+  turns = Dual.variables(radians)
 
   // Carry the hand from the last link's frame down to the base, a joint at a time.
   var x = fixed(0.0), y = fixed(0.0), z = fixed(0.0)
@@ -73,18 +77,18 @@ pub fn Kinematics.hand(self, pose: Configuration) -> Hand {
 // negative. Like a determinant, that's 0 exactly where the Jacobian loses rank.
 // Rounding leaves it only near 0 there, so whatever is within the resolution of 0 is taken as 0.
 pub inline fn Kinematics.determinant(self, pose: Configuration) -> F64 {
+  var radians = (pose + @angle_offsets).radians()
+  radians[0] = 0.0  // The first joint turns the whole arm, so it could only change the rounding.
   value = match @motion {
-    :moving => @moving_determinant(pose)
-    :moving_and_turning => {
-      turning_determinant(@to_last_axis.links, (pose + @angle_offsets).radians(), @is_planar)
-    }
+    :moving => @moving_determinant(radians)
+    :moving_and_turning => turning_determinant(@to_last_axis.links, radians, @is_planar)
   }
 
   if value.abs() <= @resolution { 0.0 } else { value }
 }
 
-fn Kinematics.moving_determinant(self, pose: Configuration) -> F64 {
-  hand = @hand(pose)
+fn Kinematics.moving_determinant(self, radians: [F64; max_joints]) -> F64 {
+  hand = @hand_at(radians)
   match hand.jacobian[..@to_hand.links.size] {
     [a, b] => if @is_planar { a.cross(b).z } else { a.cross(b).length() }
     [a, b, c] if not @is_planar => a.cross(b).dot(c)
@@ -132,8 +136,7 @@ fn Column.new(point: Vec3<F64>, axis: Vec3<F64>) -> Column {
 
 // Once turning counts, the determinant is the same wherever the hand's motion is measured, so it
 // depends only on how the joints' axes lie among themselves. This is given just the links between
-// the axes, and skips the first joint's angle, so that neither that nor the tool changes even how
-// the result is rounded.
+// the axes, so that the tool doesn't change even how the result is rounded.
 fn turning_determinant(links: [Link], radians: [F64; max_joints], is_planar: Bool) -> F64 {
   var x = vec3(1.0, 0.0, 0.0), y = vec3(0.0, 1.0, 0.0), z = vec3(0.0, 0.0, 1.0)
   var point = Vec3<F64>.zero(), columns = [Column(point, z); max_joints]
@@ -172,6 +175,13 @@ fn triangulate(edit columns: [Column], rows: [Int]) -> F64 {
   }
 
   product
+}
+
+// The first joint's angle never changes a determinant, so a map can't vary with it.
+pub proof fn the_first_joint_is_ignored(arm: Kinematics, a: Configuration, b: Configuration) {
+  require every joint in 1..max_joints { identical(a.degrees[joint], b.degrees[joint]) }
+
+  claim identical(arm.determinant(a), arm.determinant(b))
 }
 
 // When turning counts, a map doesn't depend on the last joint's length, offset or twist.

@@ -81,6 +81,7 @@ fn SmallJoint.spans(self) -> List<List<Int>> {
 // Evaluates each cell by itself, with none of the grid's arithmetic.
 pub fn SmallArm.singular_cells(self) -> List<SingularCell> {
   kinematics = Kinematics(@arm(), :moving)
+  detail = @arm().determinant_scale(:moving) * 1e-12
   every_corner = combinations(@joints.map(joint => {
     var edges = joint.spans().flat_map(span => span)
     edges.dedup()
@@ -93,7 +94,7 @@ pub fn SmallArm.singular_cells(self) -> List<SingularCell> {
     values = corners.map(pose => kinematics.determinant(Configuration.of(pose, at => F64(at))))
     changes_sign = values.any(a => values.any(b => a < 0.0 < b))
     nearest = values.find_min_by(value => value.abs()) else panic("a cell has corners")
-    is_below = values.any(value => value.abs() < threshold)
+    is_below = values.any(value => threshold - value.abs() > detail)
     if changes_sign or is_below {
       cells.push(SingularCell {
         number,

@@ -29,9 +29,11 @@ pub spec fn JointSpace.changes_sign(self, cell: Int) -> Bool {
     })
 }
 
+// A magnitude that's within the resolution of the threshold counts as equal to it, unless it's 0.
 pub spec fn JointSpace.is_below_threshold(self, cell: Int) -> Bool {
   any corner: Int {
-    @grid.is_corner_of(corner, cell) and @determinant(corner).abs() < @threshold
+    @grid.is_corner_of(corner, cell)
+      and (@determinant(corner) == 0.0 or @determinant(corner).abs() < @threshold - @arm.resolution)
   }
 }
 

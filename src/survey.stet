@@ -135,9 +135,11 @@ fn CornerTable.judge(self, space: JointSpace, number: Int) -> SingularCell? {
   proof grid.offsets_ascend(space.grid, @offsets)
   proof grid.offsets_lead_to_corners(space.grid, @offsets, number)
   prove verdict.changes_sign(corners) == space.changes_sign(number)
-  prove (any value in corners { value.abs() < space.threshold }) == space.is_below_threshold(number)
+  prove (any value in corners {
+    verdict.is_below(value, space.threshold, space.arm.resolution)
+  }) == space.is_below_threshold(number)
 
-  found = try verdict.judge(corners, space.threshold)
+  found = try verdict.judge(corners, space.threshold, space.arm.resolution)
   SingularCell {
     number,
     reason: found.reason,

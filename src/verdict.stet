@@ -6,8 +6,10 @@ pub type Threshold = F64 where it > 0.0 and it.is_finite(), "must be above 0"
 pub type Determinant = F64 where it.is_finite()
 pub type Magnitude = F64 where it >= 0.0
 
-// Why a cell is singular. If both reasons hold, the threshold is given, since the sign of a
-// determinant that's nearly 0 may be only rounding noise.
+// Magnitudes that differ by no more than this count as equal, since rounding may have parted them.
+pub type Resolution = F64 where it >= 0.0 and it.is_finite()
+
+// Why a cell is singular. If both reasons hold, the threshold is given.
 pub table Reason  | label: Str {
   changes_sign    | "changes sign"
   below_threshold | "below threshold"
@@ -20,27 +22,36 @@ pub spec fn changes_sign(corners: [Determinant]) -> Bool {
   (any corner in corners { corner < 0.0 }) and (any corner in corners { corner > 0.0 })
 }
 
-pub spec fn is_singular(corners: [Determinant], threshold: Threshold) -> Bool {
-  changes_sign(corners) or any corner in corners { corner.abs() < threshold }
+// 0 is below every threshold, even one that's finer than the resolution.
+pub spec fn is_below(value: F64, threshold: Threshold, resolution: Resolution) -> Bool {
+  value == 0.0 or value.abs() < threshold - resolution
+}
+
+pub spec fn is_singular(
+  corners: [Determinant],
+  threshold: Threshold,
+  resolution: Resolution,
+) -> Bool {
+  changes_sign(corners) or any corner in corners { is_below(corner, threshold, resolution) }
 }
 
 // Judges a cell by the determinants at its corners. Returns none if it isn't singular.
-pub fn judge(corners: [Determinant], threshold: Threshold) -> Verdict? {
+pub fn judge(corners: [Determinant], threshold: Threshold, resolution: Resolution) -> Verdict? {
   require corners.size > 0
 
-  claim (result is not none) == is_singular(corners, threshold)
+  claim (result is not none) == is_singular(corners, threshold, resolution)
   claim if result is some(verdict) {
-    (verdict.reason is :below_threshold) == (verdict.smallest < threshold)
+    (verdict.reason is :below_threshold) == is_below(verdict.smallest, threshold, resolution)
       and verdict.nearest < corners.size
       and identical(verdict.smallest, corners[verdict.nearest].abs())
       and (every corner in corners { verdict.smallest <= corner.abs() })
       and every at in 0..verdict.nearest { verdict.smallest < corners[at].abs() }
   }
 
-  // A cell that's called clear has every corner well to one side of 0.
+  // A cell that's called clear has every corner well to one side of 0, and none at it.
   claim if result is none {
-    (every corner in corners { corner >= threshold })
-      or (every corner in corners { corner <= -threshold })
+    (every corner in corners { corner > 0.0 and corner >= threshold - resolution })
+      or (every corner in corners { corner < 0.0 and -corner >= threshold - resolution })
   }
 
   var nearest = 0
@@ -49,7 +60,7 @@ pub fn judge(corners: [Determinant], threshold: Threshold) -> Verdict? {
   }
 
   smallest = corners[nearest].abs()
-  if smallest < threshold {
+  if smallest == 0.0 or smallest < threshold - resolution {
     return Verdict { reason: :below_threshold, nearest, smallest }
   }
 

@@ -68,6 +68,7 @@ class Arm:
         self.rows = moving + turning if orientation else moving
         self.directions = len(self.rows)
         self.scale = self.reach() ** min(len(joints), len(moving))
+        self.detail = self.scale * 1e-12  # Differences that are finer than this don't count.
 
     def reach(self):
         """Stretches out each run of parallel axes, and leaves out the height of the first."""
@@ -95,8 +96,10 @@ class Arm:
     def determinant(self, pose):
         columns = [[column[row] for row in self.rows] for column in self.hand(pose)[1]]
         if len(columns) == self.directions:
-            return square_determinant(columns)
-        return volume(min(columns, list(zip(*columns)), key=len))
+            value = square_determinant(columns)
+        else:
+            value = volume(min(columns, list(zip(*columns)), key=len))
+        return value if abs(value) > self.detail else 0
 
 
 class Model:
@@ -121,7 +124,7 @@ class Model:
         for cell in itertools.product(*map(range, self.counts)):
             values = [self.values[pose] for pose in self.corners(cell)]
             smallest = min(map(abs, values))
-            if smallest < self.threshold:
+            if smallest == 0 or self.threshold - smallest > self.arm.detail:
                 self.singular[cell] = smallest, "below threshold"
             elif min(values) < 0 < max(values):
                 self.singular[cell] = smallest, "changes sign"
@@ -149,7 +152,7 @@ class Model:
         """Six digits are printed, so rounding moves a number by at most 5 in a million."""
         assert text == f"{float(text):.6g}", text
         is_near = math.isclose(float(text), expected, rel_tol=6e-6, abs_tol=self.arm.scale * 1e-13)
-        assert is_near, f"{text} should be {expected}"
+        assert is_near and (expected != 0 or text == "0"), f"{text} should be {expected}"
 
 
 @functools.cache
@@ -351,13 +354,10 @@ def check_random_arm(rng, orientation=False, may_hold=False):
             inside = round(rng.uniform(low + 1, high - 1), rng.choice([0, 1, 6])) + 0.0
             holds[number] = rng.choice([low, high, inside, inside])
 
-    # This threshold marks about a tenth of the corners, and is well above any rounding noise.
+    # This threshold marks about a tenth of the corners. With joints held, it may equal many of them.
     arm = Arm(joints, orientation)
     poses = [[holds.get(n, rng.uniform(0, 360)) for n in range(1, count + 1)] for _ in range(10)]
     sample = [abs(arm.determinant(pose)) for pose in poses]
-    if holds:
-        # The determinant may be constant now, and rounding would decide a tie with the threshold.
-        sample = [value * 1.01 for value in sample]
     threshold = None if rng.random() < 0.3 else max(min(sample), arm.scale * 1e-6)
     picture = rng.choice([None, rng.sample([n for n in range(1, count + 1) if n not in holds], 2)])
     return check(joints, steps, threshold, picture, rng.random() < 0.2, orientation, holds)
