@@ -1107,3 +1107,107 @@ test "a determinant that equals the threshold isn't below it" with scenarios {
       == CommandResult { stdout: expected }
   })
 }
+
+test "of corners that tie, the first is named" with scenarios {
+  expected = """
+    Joint   Min  Max  Step  Cells
+        1  -160  160    50      7
+        2   -45  110    50      4
+        3  -135  135    50      6
+
+    Sweeping 168 cells with a threshold of 0.000474552.
+    Found 70 singular cells in 2 regions.
+
+    Region 1: 63 cells within [-160, 160] [-45, 110] [-85, 135]
+      smallest |determinant| 0.000726398
+      with the joints at (-160, 105, -35)
+      and the hand at (-0.007907, -0.002878, 1.414241)
+
+    Region 2: 7 cells within [-160, 160] [-45, 5] [-135, -85]
+      smallest |determinant| 0.00488935
+      with the joints at (-160, -45, -135)
+      and the hand at (0.043173, 0.015714, 0.365944)
+
+    Joint 3 (up) against joint 2 (across)
+     135 +--------------------------------------------------+
+     115 |................1111111111111111..................|
+      65 |................11111111111111111111111111111111..|
+      15 |................................1111111111111111..|
+     -35 |11111111111111111111111111111111111111111111111111|
+     -85 |................................................11|
+    -135 |2222222222222222..................................|
+         +--------------------------------------------------+
+         -45                                              110
+    . clear   1-9 that region   # a later region   * several regions
+
+    """
+  with_tool(() => {
+    expect run_command("elbow.json --step 50 --brief") == CommandResult { stdout: expected }
+  })
+}
+
+test "of corners that are exactly singular, the first is named" with scenarios {
+  expected = """
+    Joint   Min  Max  Step  Cells
+        1     0    0  held      1
+        2  -180  180    20     18
+        3  -180  180    20     18
+        4   -90  -90  held      1
+        5    90   90  held      1
+        6     0    0  held      1
+
+    Sweeping 324 cells with a threshold of 0.000776549.
+    The hand's orientation counts.
+    Found 120 singular cells in 1 region.
+
+    Region 1: 120 cells within [0, 0] [-180, 180] [-180, 180] [-90, -90] [90, 90] [0, 0]
+      smallest |determinant| 0
+      with the joints at (0, -180, -180, -90, 90, 0)
+      and the hand at (-0.0619, -0.10915, 0.171459)
+
+    Joint 3 (up) against joint 2 (across)
+     180 +------------------------------------------------------+
+     160 |111111111111111111111111111111111111111111111111111111|
+     140 |111.....................111111.....................111|
+     120 |111111.....................111111.....................|
+     100 |...111........................111.....................|
+      80 |...111111.....................111111..................|
+      60 |......111........................111..................|
+      40 |......111111.....................111111...............|
+      20 |.........111111.....................111111............|
+       0 |111111111111111111111111111111111111111111111111111111|
+     -20 |111111111111111111111111111111111111111111111111111111|
+     -40 |............111111.....................111111.........|
+     -60 |...............111111.....................111111......|
+     -80 |..................111........................111......|
+    -100 |..................111111.....................111111...|
+    -120 |.....................111........................111...|
+    -140 |.....................111111.....................111111|
+    -160 |111.....................111111.....................111|
+    -180 |111111111111111111111111111111111111111111111111111111|
+         +------------------------------------------------------+
+         -180                                                 180
+    . clear   1-9 that region   # a later region   * several regions
+
+    """
+  with_tool(() => {
+    expect run_command("ur5.json --step 20 --orientation --hold 1=0,4=-90,5=90,6=0 --brief")
+      == CommandResult { stdout: expected }
+  })
+}
+
+// The magnitude is the same at both of joint 2's limits, and larger between them.
+test "a tie that doesn't come from the first joint goes to the first corner too" with scenarios {
+  with_tool(() => {
+    for low in 1..90 {
+      description = planar
+        .replace(`"min": -150, "max": 150`, `"min": LOW, "max": HIGH`)
+        .replace("LOW", "{low}")
+        .replace("HIGH", "{180 - low}")
+      for step in [90, 180] {
+        expect run_on(description, "--step {step} --threshold 1").stdout
+          .contains("with the joints at (-90, {low})")
+      }
+    }
+  })
+}
