@@ -2,7 +2,7 @@
 """Compares every line of the report with a plain model's, for chosen arms and for random ones.
 
 The model shares nothing with the program. Its floats round differently, so a determinant or a
-position only has to be near the model's, and any corner that ties for the smallest may be named.
+position only has to be near the model's.
 """
 import functools
 import itertools
@@ -133,7 +133,8 @@ class Model:
         return [edges[place : place + 2] for edges, place in zip(self.edges, cell)]
 
     def corners(self, cell):
-        return itertools.product(*self.spans(cell))
+        """In grid order, in which joint 1 changes fastest."""
+        return [pose[::-1] for pose in itertools.product(*self.spans(cell)[::-1])]
 
     def regions(self):
         found, left = [], set(self.singular)
@@ -204,11 +205,11 @@ def check_summary(lines, model, number, region):
     )
     lines.expect("", f"Region {number}: {counted(len(region), 'cell')} within {extents}")
 
-    poses = {", ".join(map(plain, pose)): pose for cell in region for pose in model.corners(cell)}
-    [smallest] = lines.read("  smallest |determinant| %")
-    model.check_magnitude(smallest, min(abs(model.values[pose]) for pose in poses.values()))
-    pose = poses[lines.read("  with the joints at (%)")[0]]
-    model.check_magnitude(smallest, abs(model.values[pose]))
+    smallest = min(model.singular[cell][0] for cell in region)
+    model.check_magnitude(*lines.read("  smallest |determinant| %"), smallest)
+    poses = (pose for cell in region for pose in model.corners(cell))
+    pose = next(pose for pose in poses if abs(model.values[pose]) - smallest <= model.arm.detail)
+    lines.expect(f"  with the joints at ({', '.join(map(plain, pose))})")
 
     for text, expected in zip(lines.read("  and the hand at (%, %, %)"), model.arm.hand(pose)[0]):
         assert re.fullmatch(r"-?\d+(\.\d{0,5}[1-9])?", text) and text != "-0", text
@@ -363,6 +364,23 @@ def check_random_arm(rng, orientation=False, may_hold=False):
     return check(joints, steps, threshold, picture, rng.random() < 0.2, orientation, holds)
 
 
+def check_round_arm(rng):
+    """Round lengths and angles give many ties, exact zeros and determinants at the threshold."""
+    orientation = rng.random() < 0.3
+    count = 6 if orientation else rng.choice([2, 2, 3, 3, 4])
+    unit, step = rng.choice([0.001, 0.1, 100]), rng.choice([30, 60, 20])
+    joints = []
+    for _ in range(count):
+        low = 10 * rng.randrange(-18, 18)
+        high = low + step * rng.randint(1, {2: 12, 3: 6, 4: 3, 6: 2}[count])
+        length, offset = rng.randint(1, 4) * unit, rng.choice([0, 0, unit])
+        joints.append(joint(length, low, high, rng.choice([0, 90, -90, 180]), offset))
+
+    values = Model(joints, [step] * count, None, orientation, {}).values.values()
+    threshold = rng.choice([None, 1e-30, abs(rng.choice([*values]))])
+    return check(joints, [step] * count, threshold, orientation=orientation)
+
+
 check_chosen_arms()
 region_counts = [check_random_arm(random.Random(seed)) for seed in range(40)]
 assert sum(count > 1 for count in region_counts) >= 10, "too few arms have several regions"
@@ -373,3 +391,5 @@ region_counts = [
     for seed in range(70, 120)
 ]
 assert sum(count > 0 for count in region_counts) >= 25, "too few arms have a region"
+region_counts = [check_round_arm(random.Random(seed)) for seed in range(120, 180)]
+assert sum(count > 0 for count in region_counts) >= 30, "too few arms have a region"
