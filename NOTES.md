@@ -62,8 +62,8 @@ None.
 - A grid whose corners can't be counted in 63 bits is refused. Any other is swept, however long that
   takes, and its size is printed first.
 - Regions are numbered from the largest. Cells, and regions of one size, are in grid order, in which
-  joint 1 changes fastest. If corners tie for the smallest determinant, the first such cell's
-  first such corner is reported.
+  joint 1 changes fastest. If corners tie for the smallest determinant, to within the detail that
+  counts, the first such cell's first such corner is reported.
 - A cell that both changes sign and is below the threshold is listed as below the threshold.
 - The picture has at most 64 by 24 blocks, and looks through all the other joints. A row's label is
   the angle at which it starts. Across, the picture is to scale, to within a character.

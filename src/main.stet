@@ -40,13 +40,35 @@ fn find_regions(space: JointSpace, task_count: TaskCount) -> List<Region> {
   // A region's smallest determinant is the arm's at one of its corners, and none has a smaller one.
   claim if succeeds {
     every region in result {
-      region.has(region.nearest.number)
-        and space.grid.is_corner_of(region.nearest.corner, region.nearest.number)
-        and region.nearest.smallest == space.determinant(region.nearest.corner).abs()
+      (any cell in region.cells {
+        any corner: Int {
+          space.grid.is_corner_of(corner, cell.number)
+            and region.smallest == space.determinant(corner).abs()
+        }
+      })
         and every cell in region.cells {
           every corner: Int {
             if space.grid.is_corner_of(corner, cell.number) {
-              region.nearest.smallest <= space.determinant(corner).abs()
+              region.smallest <= space.determinant(corner).abs()
+            }
+          }
+        }
+    }
+  }
+
+  // The corner that's named ties with the smallest of its cell, and that with the region's. No
+  // earlier cell has a corner that ties, and `describes` says as much of the cell's own corners.
+  claim if succeeds {
+    every region in result {
+      resolution = space.arm.resolution
+      named = region.nearest(resolution)
+      region.has(named.number)
+        and space.describes(named)
+        and named.smallest <= region.smallest + resolution
+        and every cell in region.cells {
+          every corner: Int {
+            if cell.number < named.number and space.grid.is_corner_of(corner, cell.number) {
+              space.determinant(corner).abs() > region.smallest + resolution
             }
           }
         }

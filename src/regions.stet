@@ -3,18 +3,13 @@ import graph { UnionFind }
 import ./lattice { Lattice }
 import ./merge { SingularMap }
 import ./space { SingularCell }
+import ./verdict { Magnitude, Resolution }
 
 part proofs/regions
 
-pub type Region {
-  pub readonly cells: List<SingularCell>,
-  pub readonly nearest: SingularCell,  // the first of the cells that come nearest to singular
-}
-  claim any cell in @cells { identical(cell, @nearest) }
-  claim every cell in @cells { @nearest.smallest <= cell.smallest }
-  claim every cell in @cells {
-    if cell.smallest == @nearest.smallest { @nearest.number <= cell.number }
-  }
+pub type Region { pub readonly cells: List<SingularCell>, pub readonly smallest: Magnitude }
+  claim any cell in @cells { cell.smallest == @smallest }
+  claim every cell in @cells { @smallest <= cell.smallest }
   claim space.is_ascending(@cells)
 
 fn Region.new(take cells: List<SingularCell>) -> Region {
@@ -22,8 +17,20 @@ fn Region.new(take cells: List<SingularCell>) -> Region {
 
   claim identical(result.cells, old cells)
 
-  nearest = cells.min_by(cell => cell.smallest) else panic("a region has a cell")
-  Region { cells, nearest }
+  smallest = cells.min_by(cell => cell.smallest)?.smallest else panic("a region has a cell")
+  Region { cells, smallest }
+}
+
+// The first of the cells that tie for nearest to singular.
+pub fn Region.nearest(self, resolution: Resolution) -> SingularCell {
+  claim any cell in @cells { identical(cell, result) }
+  claim result.smallest <= @smallest + resolution
+  claim every cell in @cells {
+    if cell.smallest <= @smallest + resolution { result.number <= cell.number }
+  }
+
+  @cells.first_where(cell => cell.smallest <= @smallest + resolution)
+    else panic("the smallest ties with itself")
 }
 
 pub spec fn Region.has(self, number: Int) -> Bool {

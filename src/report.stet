@@ -50,8 +50,9 @@ pub fn left_out(region_count: Int, min_cells: Int) -> Text {
 
 // A region's size and extent, and the pose at which it's nearest to singular.
 pub fn region_summary(arm: Kinematics, grid: Grid, number: Int, region: Region) -> Text {
+  nearest = region.nearest(arm.resolution)
   extents = List.filled_by(grid.axes.size, joint => {
-    var (low, high) = grid.span(region.nearest.number, joint)
+    var (low, high) = grid.span(nearest.number, joint)
     for cell in region.cells {
       (start, end) = grid.span(cell.number, joint)
       low = min(low, start)
@@ -61,13 +62,13 @@ pub fn region_summary(arm: Kinematics, grid: Grid, number: Int, region: Region) 
     "[{degrees(low)}, {degrees(high)}]"
   })
 
-  corner = region.nearest.corner
+  corner = nearest.corner
   pose = List.filled_by(grid.axes.size, joint => degrees(grid.corner_angle(corner, joint)))
   hand = arm.hand(grid.pose_at(corner)).position
   """
 
     Region {number}: {region.cells.size.with_noun("cell", "cells")} within {extents.join(" ")}
-      smallest |determinant| {magnitude(region.nearest.smallest)}
+      smallest |determinant| {magnitude(region.smallest)}
       with the joints at ({pose.join(", ")})
       and the hand at ({distance(hand.x)}, {distance(hand.y)}, {distance(hand.z)})
 

@@ -7,7 +7,7 @@ import ./verdict { Magnitude, Reason, Threshold }
 // An arm's joint space, split into cells. These are all that the map depends on.
 pub data JointSpace { arm: Kinematics, grid: Grid, threshold: Threshold }
 
-// `corner` is the one whose determinant has the smallest magnitude, which is `smallest`.
+// `smallest` is the smallest magnitude at any of its corners, and `corner` ties with that.
 pub data SingularCell { number: Int, reason: Reason, corner: Int, smallest: Magnitude }
 
 pub fn JointSpace.is_identical(self, other: JointSpace) -> Bool {
@@ -42,16 +42,22 @@ pub spec fn JointSpace.is_singular(self, cell: Int) -> Bool {
   @changes_sign(cell) or @is_below_threshold(cell)
 }
 
-// Whether a cell has the right reason, and names the first of its corners that are nearest to 0.
+// Whether a cell has the right reason and smallest magnitude, and names the first of its corners
+// that are within the resolution of that.
 pub spec fn JointSpace.describes(self, cell: SingularCell) -> Bool {
   opaque
   (cell.reason is :below_threshold) == @is_below_threshold(cell.number)
     and @grid.is_corner_of(cell.corner, cell.number)
-    and identical(cell.smallest, @determinant(cell.corner).abs())
+    and @determinant(cell.corner).abs() <= cell.smallest + @arm.resolution
+    and (any corner: Int {
+      @grid.is_corner_of(corner, cell.number)
+        and identical(cell.smallest, @determinant(corner).abs())
+    })
     and every corner: Int {
       if @grid.is_corner_of(corner, cell.number) {
-        cell.smallest < @determinant(corner).abs()
-          or (cell.smallest == @determinant(corner).abs() and cell.corner <= corner)
+        cell.smallest <= @determinant(corner).abs()
+          and (cell.corner <= corner
+            or @determinant(corner).abs() > cell.smallest + @arm.resolution)
       }
     }
 }

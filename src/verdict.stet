@@ -15,7 +15,7 @@ pub table Reason  | label: Str {
   below_threshold | "below threshold"
 }
 
-// `nearest` is the position of the first corner whose determinant has the smallest magnitude.
+// `smallest` is the corners' smallest magnitude, and `nearest` is the first that ties with it.
 pub data Verdict { reason: Reason, nearest: Size, smallest: Magnitude }
 
 pub spec fn changes_sign(corners: [Determinant]) -> Bool {
@@ -43,9 +43,10 @@ pub fn judge(corners: [Determinant], threshold: Threshold, resolution: Resolutio
   claim if result is some(verdict) {
     (verdict.reason is :below_threshold) == is_below(verdict.smallest, threshold, resolution)
       and verdict.nearest < corners.size
-      and identical(verdict.smallest, corners[verdict.nearest].abs())
+      and (any corner in corners { identical(verdict.smallest, corner.abs()) })
       and (every corner in corners { verdict.smallest <= corner.abs() })
-      and every at in 0..verdict.nearest { verdict.smallest < corners[at].abs() }
+      and corners[verdict.nearest].abs() <= verdict.smallest + resolution
+      and every at in 0..verdict.nearest { corners[at].abs() > verdict.smallest + resolution }
   }
 
   // A cell that's called clear has every corner well to one side of 0, and none at it.
@@ -54,16 +55,19 @@ pub fn judge(corners: [Determinant], threshold: Threshold, resolution: Resolutio
       or (every corner in corners { corner < 0.0 and -corner >= threshold - resolution })
   }
 
-  var nearest = 0
-  for at, corner in corners {
-    if corner.abs() < corners[nearest].abs() { nearest = at }
+  var smallest = corners[0].abs()
+  for corner in corners {
+    if corner.abs() < smallest { smallest = corner.abs() }
   }
 
-  smallest = corners[nearest].abs()
-  if smallest == 0.0 or smallest < threshold - resolution {
-    return Verdict { reason: :below_threshold, nearest, smallest }
+  reason: Reason = if smallest == 0.0 or smallest < threshold - resolution {
+    :below_threshold
+  } else if corners.any(corner => corner < 0.0) and corners.any(corner => corner > 0.0) {
+    :changes_sign
+  } else {
+    return none
   }
 
-  has_both_signs = corners.any(corner => corner < 0.0) and corners.any(corner => corner > 0.0)
-  if has_both_signs { Verdict { reason: :changes_sign, nearest, smallest } } else { none }
+  nearest = corners.find_where(corner => corner.abs() <= smallest + resolution)
+  Verdict { reason, nearest: nearest else panic("the smallest ties with itself"), smallest }
 }

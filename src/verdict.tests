@@ -27,3 +27,8 @@ test "a magnitude within the resolution of the threshold doesn't mark a cell, un
   expect judge([2.0, 0.74], 1.0, 0.25)?.reason == :below_threshold
   expect judge([2.0, 0.0], 0.1, 0.25)?.reason == :below_threshold
 }
+
+test "a corner within the resolution of the smallest ties with it, and ties don't chain" {
+  expect judge([3.0, -2.5, 2.0], 1.0, 0.5)
+    == Verdict { reason: :changes_sign, nearest: 1, smallest: 2.0 }
+}
