@@ -1,3 +1,4 @@
+import tasks
 import ./angles { Angle }
 import ./arm { Arm, Joint, Motion }
 import ./grid { Grid, Step }
@@ -181,4 +182,28 @@ test "a threshold marks a cell if it's clearly above the determinant, and not if
   equal = smallest / arm.determinant_scale(motion) * scale
   expect only_cell(twin, motion, equal)?.reason != :below_threshold
   expect only_cell(twin, motion, equal + scale * 2e-12)?.reason == :below_threshold
+}
+
+type CountChoice = Int where 0 <= it < 6
+type GridShape = List<CountChoice> where 2 <= it.size <= 8
+type Few = Int where 0 <= it <= 6
+const cell_counts = [1, 1, 2, 3, 1000, 300_000]
+
+// The slice runs across the start of a row, a layer or a larger part of the grid.
+test "a few cells take little memory, wherever they are in any grid" (
+  shape: GridShape,
+  part: Size,
+  before: Few,
+  after: Few,
+) {
+  joints =
+    shape.map(choice => Joint { length: 1.0, twist: 90, min: 0, max: Angle(cell_counts[choice]) })
+  grid = Grid.of(Arm { joints }, joints.map(_ => Step(1))) else return
+  space = JointSpace { arm: Kinematics(Arm { joints }, :moving), grid, threshold: 1e9 }
+  stride = grid.cells.strides[each(0..joints.size)]
+  middle = (part + 1) % (grid.cells.size() / stride) * stride
+  slice = Slice { start: max(middle - before, 0), end: min(middle + after + 1, grid.cells.size()) }
+  found = tasks.isolated(limits: tasks.Limits { memory: 1 << 20 }, () => survey(space, slice).cells)
+  expect found.map(cell => cell.number)
+    == List.filled_by(slice.end - slice.start, n => slice.start + n)
 }
