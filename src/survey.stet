@@ -1,5 +1,5 @@
 // A sweeping task's job: finding the singular cells of one slice.
-import ./grid
+import ./grid { Grid }
 import ./slices { Slice }
 import ./space { JointSpace, SingularCell }
 import ./verdict { Determinant }
@@ -23,11 +23,16 @@ pub fn survey(space: JointSpace, slice: Slice) -> Findings {
 
   claim CornerTable.judge.calls.size == slice.end - slice.start
 
-  table = CornerTable(space, slice)
+  var table = CornerTable(space, first_piece(space.grid, slice))
   var cells = List<SingularCell>()
   for number in slice.start..slice.end {
     // The cells before this one are listed as the rules say.
     invariant space.lists(cells, slice.start, number)
+    invariant table.is_for(space) and table.slice.start <= number <= table.slice.end <= slice.end
+
+    if number == table.slice.end {
+      table = CornerTable(space, first_piece(space.grid, Slice { start: number, end: slice.end }))
+    }
 
     cells.push(table.judge(space, number) else continue)
   }
@@ -35,12 +40,41 @@ pub fn survey(space: JointSpace, slice: Slice) -> Findings {
   Findings { space, slice, cells }
 }
 
+// 4 MB of determinants, which is enough for a whole slice of most grids.
+const max_table_size = 1 << 19
+
+// The start of a slice, cut short until its table is small, and has no more values than its cells
+// have corners. Where cells pass from one layer into the next, their window has a whole layer of
+// corners between them, so a piece ends there unless that's cheap.
+fn first_piece(grid: Grid, slice: Slice) -> Slice {
+  proved require slice.end <= grid.cells.size()
+
+  claim result.start == slice.start and result.end <= slice.end
+
+  offsets = grid.corner_offsets()
+  first = grid.first_corner(slice.start)
+  var count = slice.end - slice.start
+  while count > 1 {
+    size = table_size(offsets, grid.first_corner(slice.start + count - 1) + 1 - first)
+    if size <= max_table_size and size.ceil_div(offsets.size) <= count { break }
+    count /= 2
+  }
+
+  Slice { start: slice.start, end: slice.start + count }
+}
+
+// Each window adds the corners that it doesn't share with the one before.
+fn table_size(offsets: [Int], width: Int) -> Int {
+  var size = width
+  for n in 1..offsets.size { size += min(width, offsets[n] - offsets[n - 1]) }
+  size
+}
+
 // The determinants at a slice's corners. Cells share corners, so each is worked out just once.
 //
 // The cells' first corners lie in one window of corner numbers, which begins at `first`. Their
 // other corners lie in copies of that window, moved by each of the `offsets`. Windows that overlap
-// share their values, and the corners between windows are left out, so the table's size depends on
-// the slice's and not on the grid's.
+// share their values, and the corners between windows are left out.
 type CornerTable {
   slice: Slice,
   first: Int,

@@ -35,19 +35,19 @@ test "slices that cross rows and layers have the model's singular cells" {
 
 test "a slice works out only the corners that it needs, each once" {
   small = model.elbow()
-  expect table_size(small, Slice { start: 40, end: 41 }) == 8
-  expect table_size(small, Slice { start: 0, end: 75 }) == small.grid().corners.size()
+  expect corners_kept(small, Slice { start: 40, end: 41 }) == 8
+  expect corners_kept(small, Slice { start: 0, end: 75 }) == small.grid().corners.size()
 }
 
 test "a held joint needs half the corners that one wide cell does" {
   var wide = model.elbow(), held = model.elbow()
   wide.joints[0].step = 130
   held.joints[0].hold = 5
-  expect table_size(wide, Slice { start: 0, end: 25 }) == 72
-  expect table_size(held, Slice { start: 0, end: 25 }) == 36
+  expect corners_kept(wide, Slice { start: 0, end: 25 }) == 72
+  expect corners_kept(held, Slice { start: 0, end: 25 }) == 36
 }
 
-fn table_size(small: SmallArm, slice: Slice) -> Int {
+fn corners_kept(small: SmallArm, slice: Slice) -> Int {
   CornerTable(small.space(), slice).values.size
 }
 
