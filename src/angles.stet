@@ -57,7 +57,7 @@ pub fn Configuration.radians(self) -> [F64; max_joints] {
   turn = 360.0 * units_per_degree
   arrays.map(@degrees, angle => {
     units = (angle * units_per_degree).round_half_even()
-    (units - (units / turn).round_half_even() * turn) * (tau / turn)
+    (units - (units * (1.0 / turn)).round_half_even() * turn) * (tau / turn)
   })
 }
 
