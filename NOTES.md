@@ -26,6 +26,7 @@ None.
     become.
 12. A cell with an exactly singular corner is never shown as clear, whatever my threshold or unit of
     length, within the limit that README.md gives.
+13. Apart from what singular cells take, a sweep's memory stays small, whatever the steps.
 
 ## Other rules
 - The hand has three directions, or two if the arm is planar. With `--orientation` it has six, or

@@ -25,8 +25,8 @@ can't be used, or the report can't be written.
 
 The first joint never changes the determinant, so holding it saves time. On four cores, 500 million
 cells of a three-joint arm take about a minute, and so do 65 million of a six-axis arm with
-`--orientation` and two joints held. Each singular cell takes about 60 bytes, and a long sweep takes
-a megabyte or two more each minute.
+`--orientation` and two joints held. Each singular cell takes about 60 bytes. Apart from that, a sweep
+takes under 10 MB for each core, whatever its steps and however long it runs.
 
 ## Describing an arm
 A description is JSON with a list of 2 to 8 turning `joints`, from the base outward, in standard

@@ -11,9 +11,7 @@ import ./survey { Findings }
 
 pub data Settings {
   task_count: Count,
-
-  // The default is some milliseconds of work, beside which a message costs little.
-  cells_per_slice: Count = 16_384,
+  cells_per_slice: Count? = none,  // The default suits the grid's size.
 }
 
 // The sweep was canceled before every slice was merged.
@@ -32,10 +30,8 @@ pub fn run(space: JointSpace, settings: Settings) -> SingularMap {
   // The settings aren't mentioned, and `space.there_is_one_map` shows that this fixes the result.
   claim if succeeds { is_map_of(result, space) }
 
-  slicing = Slicing {
-    cell_count: space.grid.cells.size(),
-    cells_per_slice: settings.cells_per_slice,
-  }
+  var slicing = Slicing(space.grid.cells.size())
+  if settings.cells_per_slice is some(size) { slicing.cells_per_slice = size }
 
   with Collector = mailbox.new() {
     (map, _) =
