@@ -27,6 +27,8 @@ pub type Kinematics {
 pub fn Kinematics.new(arm: Arm, motion: Motion) -> Kinematics {
   require motion is :moving or arm.joints.size >= arm.direction_count(motion)
 
+  claim identical(result.resolution, arm.determinant_scale(motion) * finest_detail)
+
   Kinematics {
     to_hand: Anchored(arm.chain(:moving)),
     to_last_axis: Anchored(arm.chain(:moving_and_turning)),
@@ -201,14 +203,23 @@ pub proof fn the_tool_is_ignored(a: Arm, b: Arm, pose: Configuration) {
     a.determinant_scale(:moving_and_turning),
     b.determinant_scale(:moving_and_turning),
   )
-  claim identical(
-    Kinematics(a, :moving_and_turning).determinant(pose),
-    Kinematics(b, :moving_and_turning).determinant(pose),
-  )
+  claim if Kinematics(a, :moving_and_turning) returns first
+      and Kinematics(b, :moving_and_turning) returns second {
+    identical(first.resolution, second.resolution)
+      and identical(first.determinant(pose), second.determinant(pose))
+  }
 
   prove identical(a.chain(:moving_and_turning), b.chain(:moving_and_turning))
 
-  first = Kinematics(a, :moving_and_turning)
-  second = Kinematics(b, :moving_and_turning)
-  prove identical(first.angle_offsets, second.angle_offsets)
+  if Kinematics(a, :moving_and_turning) returns first
+      and Kinematics(b, :moving_and_turning) returns second {
+    prove identical(first.angle_offsets, second.angle_offsets)
+    prove identical(first.to_last_axis, second.to_last_axis)
+    prove first.is_planar == second.is_planar
+    prove identical(
+      a.determinant_scale(:moving_and_turning),
+      b.determinant_scale(:moving_and_turning),
+    )
+    prove identical(first.resolution, second.resolution)
+  }
 }
