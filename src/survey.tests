@@ -47,6 +47,15 @@ test "a held joint needs half the corners that one wide cell does" {
   expect corners_kept(held, Slice { start: 0, end: 25 }) == 36
 }
 
+test "a table has the size that's foreseen for it" (drawn: SmallArm, a: Size, b: Size) {
+  small = each(drawn.released(), drawn)
+  grid = small.grid()
+  start = a % grid.cells.size()
+  slice = Slice { start, end: start + b % (grid.cells.size() - start) + 1 }
+  width = grid.first_corner(slice.end - 1) + 1 - grid.first_corner(start)
+  expect corners_kept(small, slice) == table_size(grid.corner_offsets(), width)
+}
+
 fn corners_kept(small: SmallArm, slice: Slice) -> Int {
   CornerTable(small.space(), slice).values.size
 }
