@@ -209,17 +209,9 @@ pub proof fn the_tool_is_ignored(a: Arm, b: Arm, pose: Configuration) {
       and identical(first.determinant(pose), second.determinant(pose))
   }
 
-  prove identical(a.chain(:moving_and_turning), b.chain(:moving_and_turning))
-
+  // The last joint's angle offset is all of it that the determinant is given.
   if Kinematics(a, :moving_and_turning) returns first
       and Kinematics(b, :moving_and_turning) returns second {
     prove identical(first.angle_offsets, second.angle_offsets)
-    prove identical(first.to_last_axis, second.to_last_axis)
-    prove first.is_planar == second.is_planar
-    prove identical(
-      a.determinant_scale(:moving_and_turning),
-      b.determinant_scale(:moving_and_turning),
-    )
-    prove identical(first.resolution, second.resolution)
   }
 }

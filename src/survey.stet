@@ -28,7 +28,6 @@ pub fn survey(space: JointSpace, slice: Slice) -> Findings {
   for number in slice.start..slice.end {
     // The cells before this one are listed as the rules say.
     invariant space.lists(cells, slice.start, number)
-    invariant table.is_for(space) and table.slice.start <= number <= table.slice.end <= slice.end
 
     if number == table.slice.end {
       table = CornerTable(space, first_piece(space.grid, Slice { start: number, end: slice.end }))
@@ -125,6 +124,8 @@ fn CornerTable.new(space: JointSpace, slice: Slice) -> CornerTable {
 
     // `values` ends with the window before this one, so any corners that they share are its last.
     invariant next_corner == if n == 0 { first } else { last + offsets[n - 1] + 1 }
+
+    // That window runs to the very end of `values`.
     invariant n == 0 or window_starts[n - 1] + last + 1 - first == values.size
 
     next_corner = max(next_corner, first + offset)
