@@ -6,7 +6,7 @@ None.
 ## Rules that must always hold
 1. A cell is marked singular if, and only if, the determinant changes sign between two of its
    corners, or its smallest magnitude at a corner is below the threshold. Detail that's finer than
-   a trillionth of the reach cubed, or squared, doesn't count, as README.md says.
+   the resolution, a trillionth of the reach cubed or squared, doesn't count.
 2. I get the same map however many tasks I use, and whatever order their slices finish in.
 3. Every cell inside my joint limits is evaluated exactly once, and no cell reaches outside them.
    A joint that I hold has just one cell, from its angle to its angle.
@@ -63,8 +63,8 @@ None.
 - A grid whose corners can't be counted in 63 bits is refused. Any other is swept, however long that
   takes, and its size is printed first.
 - Regions are numbered from the largest. Cells, and regions of one size, are in grid order, in which
-  joint 1 changes fastest. If corners tie for the smallest determinant, to within the detail that
-  counts, the first such cell's first such corner is reported.
+  joint 1 changes fastest. If corners tie for the smallest determinant, to within the resolution,
+  the first such cell's first such corner is reported.
 - A cell that both changes sign and is below the threshold is listed as below the threshold.
 - The picture has at most 64 by 24 blocks, and looks through all the other joints. A row's label is
   the angle at which it starts. Across, the picture is to scale, to within a character.

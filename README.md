@@ -14,7 +14,7 @@ lists the singular cells by connected region, with a coarse picture over two joi
 | `--step DEGREES` | A cell's size, or one for each joint, with commas between. Required |
 | `--orientation` | Counts the hand's turning too, per radian, and not just its position |
 | `--hold JOINT=DEGREES,...` | Keeps these joints, counted from 1, at these angles, and sweeps the others, of which there have to be two or more. A held joint isn't locked: it still counts in the determinant |
-| `--threshold X` | Marks a cell if the determinant's magnitude at a corner is below X. The default is a thousandth of the arm's reach cubed, or squared if it's planar or has two joints. With `--orientation`, the reach ends at the last joint's axis |
+| `--threshold X` | Marks a cell if the determinant's magnitude at a corner is below X, to within the resolution that's given below. The default is a thousandth of the arm's reach cubed, or squared if it's planar or has two joints. With `--orientation`, the reach ends at the last joint's axis |
 | `--tasks N` | How many tasks sweep at once. The default is one for each core |
 | `--picture ACROSS UP` | The swept joints to draw, counted from 1. The default is the first two after joint 1, or both if only two are swept |
 | `--brief` | Describes each region without listing its cells |
@@ -26,7 +26,7 @@ can't be used, or the report can't be written.
 The first joint never changes the determinant, so holding it saves time. On four cores, 500 million
 cells of a three-joint arm take about a minute, and so do 65 million of a six-axis arm with
 `--orientation` and two joints held. Each singular cell takes about 60 bytes. Apart from that, a sweep
-takes under 10 MB for each core, whatever its steps and however long it runs.
+takes under 10 MB for each task, whatever its steps and however long it runs.
 
 ## Describing an arm
 A description is JSON with a list of 2 to 8 turning `joints`, from the base outward, in standard
@@ -47,6 +47,21 @@ that. Any sweep can miss what happens between corners.
 
 A calibrated arm's table can be used as it is. Where two axes are nearly parallel, it has huge
 offsets that cancel, and those don't count in the reach.
+
+## How fine a determinant is
+The *resolution* is a trillionth (1e-12) of the reach cubed, or squared as for the default threshold.
+So it's a billionth of that threshold, in any unit of length. Finer detail doesn't count:
+- A determinant that's within the resolution of 0 reads `0`, and marks its cells at any threshold.
+- Any other that's within the resolution of the threshold equals it, and so isn't below it.
+- Corners that are within the resolution of the smallest determinant tie, and the first is named.
+
+Rounding is far smaller than that, even with huge offsets or angles. The rule can still fail:
+- A real difference that's finer than the resolution is lost, so a pose that's all but singular
+  reads `0`. If it's just about the resolution, rounding decides whether it counts. Ties are judged
+  among a region's cells and then in one cell, so the named corner may be two resolutions off.
+- Distances are read to about 16 digits. If a pose is singular only because offsets of thousands of
+  times the reach add up to some exact value, it may not read `0`, and a tiny threshold can miss it.
+- With a reach under about 1e-50, the numbers are too small for floats to keep their digits.
 
 ## Mapping a six-axis arm
 examples/ur5.json is the table that Universal Robots publishes for the UR5, copied row for row, with
@@ -111,9 +126,8 @@ its number. It's a `#`, or a `*` where it shares a block with another region.
 ## What's proved, and what's tested
 src/space.stet states the rules for a cell, and `find_regions` in src/main.stet those for regions.
 The proofs all have these limits:
-- They take the determinant as the program works it out, rounding and all. At a singular pose that
-  may not be quite 0, so a very small `--threshold` can miss the pose, as 1e-9 does for a UR5 that's
-  measured in millimeters.
+- They take the determinant and the resolution as the program works them out, rounding and all. That
+  an exactly singular pose reads 0 is only tested.
 - They start after the description and the options are read, and end before the report is written.
   So they cover what's found and what's chosen for the report, but not its text.
 - They say nothing of a run that fails or panics.
@@ -125,16 +139,18 @@ Proved:
 - A held joint has one cell, within its limits. It's at its angle in every pose that's judged, as
   nearly as a float can hold that. The determinant is the whole arm's, whatever is held.
 - With `--orientation`, the last joint's length, offset and twist don't change the determinant at any
-  pose, or the reach that sets the default threshold.
-- The regions hold just the cells whose determinant changes sign between two of their corners, or has
-  a magnitude below the threshold at one. Each cell has the right reason and smallest determinant.
+  pose, the resolution, or the reach that sets the default threshold.
+- The first joint's angle doesn't change the determinant at any pose.
+- The regions hold just the cells whose determinant changes sign between two of their corners, or at
+  one is 0, or has a magnitude below the threshold by more than the resolution. Each cell has the
+  right reason and smallest determinant.
 - The singular cells are the same for any number of tasks, any size of slice and any order in which
   the slices finish.
 - Each singular cell is in one region, once. Two cells are in the same region just when a chain of
   singular cells that share faces joins them. A joint's two ends don't meet, even at -180 and 180.
 - The largest region comes first, and those of one size are in grid order.
-- A region's smallest determinant has the smallest magnitude at any of its corners, and is the one
-  at the corner that's named.
+- A region's smallest determinant has the smallest magnitude at any of its corners. The corner that's
+  named is in the first cell that ties with that, and is the first to tie with that cell's smallest.
 - Just the regions of `--min-cells` cells or more are chosen for the report: each once, whole, in
   order, and with the number that it has without the option. The rest are counted correctly for the
   `Left out` line, which is chosen only if there are any.
@@ -150,7 +166,10 @@ Only tested:
   textbook formulas and geometric models.
 - That a sweep finishes, with as many tasks at once as were asked for. It's run under simulated
   schedules and on real threads.
-- That a sweep of any size starts in little memory.
+- That exactly singular poses read 0, and that equal determinants count as equal, in drawn arms and
+  units. The first is also tried with huge offsets, tilted axes and thousands of turns.
+- That a slight tilt between parallel axes changes the reach only slightly.
+- That a sweep of any size starts in little memory, and that uneven steps take little.
 - That with `--orientation`, changing the tool changes only the hand's position in the report.
 - That `--min-cells` changes no byte of a region that's listed, or of a report with none left out.
 - Reading the description and the options, such as `--step` and `--hold`, the default threshold, and
