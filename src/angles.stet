@@ -1,5 +1,4 @@
 // Angles, which are in degrees wherever a user sees them.
-import arrays
 import math { tau }
 
 pub const max_joints = 8
@@ -51,14 +50,20 @@ pub fn Configuration.is_identical(self, other: Configuration) -> Bool {
   every joint, angle in @degrees { angle.bits() == other.degrees[joint].bits() }
 }
 
-// Takes each angle as the nearest Degrees, and drops its whole turns. Both steps are exact, so a
-// huge angle's sine is as accurate as a small one's.
 pub fn Configuration.radians(self) -> [F64; max_joints] {
+  claim every joint in 0..max_joints { identical(result[joint], radians_of(@degrees[joint])) }
+
+  var angles = @degrees
+  for edit angle in angles { angle = radians_of(angle) }
+  angles
+}
+
+// Takes an angle as the nearest Degrees, and drops its whole turns. Both steps are exact, so a huge
+// angle's sine is as accurate as a small one's.
+fn radians_of(degrees: F64) -> F64 {
   turn = 360.0 * units_per_degree
-  arrays.map(@degrees, angle => {
-    units = (angle * units_per_degree).round_half_even()
-    (units - (units * (1.0 / turn)).round_half_even() * turn) * (tau / turn)
-  })
+  units = (degrees * units_per_degree).round_half_even()
+  (units - (units * (1.0 / turn)).round_half_even() * turn) * (tau / turn)
 }
 
 // Multiplies joint by joint.
