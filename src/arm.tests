@@ -1,6 +1,7 @@
 import vectors
 import ./kinematics { Kinematics }
 import ./angles { Configuration, Degrees }
+import ./descriptions { Description, ur5 }
 import ./model { TiltChoice }
 
 fn with_second_joint(fields: Str) -> Text {
@@ -133,21 +134,19 @@ test "tilting parallel axes changes the reach only about as far as it can move t
   }
 }
 
-const ur5: Str = embed "../examples/ur5.json"
-
 // A SCARA on a tall column, which is parallel to its first axis.
-const scara = `
+const scara = Description(`
   {"joints": [
     {"length": 0.4, "offset": 20, "min": -90, "max": 90},
     {"length": 0.3, "twist": 180, "min": -90, "max": 90},
     {"length": 0.1, "offset": 0.2, "twist": 90, "min": -90, "max": 90},
     {"length": 0.1, "min": -90, "max": 90}
   ]}
-  `
+  `)
 
 test "a degree's tilt changes a real arm's reach by under 1%" {
   (description, at) = each((ur5, 1), (ur5, 2), (scara, 0), (scara, 1))
-  nominal = parse(description)
+  nominal = description.arm()
   var joints = copy nominal.joints
   model.tilt(edit joints, at, 1, each(0, 45, 90, -90, 200))
   for motion in Motion.all {
@@ -156,7 +155,7 @@ test "a degree's tilt changes a real arm's reach by under 1%" {
 }
 
 test "an offset along the first axis is left out even if the next axis is tilted" {
-  var joints = parse(scara).joints
+  var joints = scara.arm().joints
   model.tilt(edit joints, 0, 0.1, 90)
   var lowered = copy joints
   lowered[0].offset = 0.0
@@ -173,7 +172,7 @@ test "axes that are 30 degrees from parallel end a run" {
 
 test "the reach doesn't jump at any twist" {
   at = each(0..6)
-  var joints = parse(ur5).joints
+  var joints = ur5.arm().joints
   for edit joint in joints { joint.offset = 0.3 }
   for motion in Motion.all {
     reaches = List.filled_by(3601, tenths => {

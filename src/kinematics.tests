@@ -1,5 +1,6 @@
 import ./angles { Angle }
 import ./arm { Joint }
+import ./descriptions { ur5 }
 
 type Whole = Int where -360 <= it <= 360
 
@@ -136,18 +137,9 @@ test "with turning, three planar links have the textbook's determinant" (at: [Wh
 // Its factors are 0 at a straight elbow, at a straight wrist, and with the wrist over the shoulder.
 test "with turning, a UR5 has the textbook's determinant" (at: [Whole; 6]) {
   (upper, fore, wrist) = (-0.425, -0.39225, 0.09465)
-  joints: List<Joint> = [
-    Joint { ..joint(0.0, 90), offset: 0.089159 },
-    joint(upper),
-    joint(fore),
-    Joint { ..joint(0.0, 90), offset: 0.10915 },
-    Joint { ..joint(0.0, -90), offset: wrist },
-    Joint { ..joint(0.0), offset: 0.0823 },
-  ]
-
   radius = upper * cos(at[1]) + fore * cos(at[1] + at[2]) + wrist * sin(at[1] + at[2] + at[3])
   expected = upper * fore * sin(at[2]) * sin(at[4]) * radius
-  expect with_turning(joints, at.map(angle => Int(angle))).is_near(expected, 1e-12)
+  expect with_turning(ur5.arm().joints, at.map(angle => Int(angle))).is_near(expected, 1e-12)
 }
 
 // Expands along the first row.

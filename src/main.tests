@@ -1,23 +1,17 @@
 // These tests run the real main on a simulated machine.
 import server/scenarios { CommandResult, run_command, start_command }
+import ./descriptions { Description, elbow, flat, planar, point, puma, ur5 }
 
-const planar: Str = embed "../examples/planar.json"
-const elbow: Str = embed "../examples/elbow.json"
-const ur5: Str = embed "../examples/ur5.json"
+// The examples are on the machine just as they're written.
+const examples = embed "../examples/"
 
 fn with_tool(scene: fn()) {
-  point = planar.replace("0.4", "0").replace("0.3", "0")
-  flat = elbow.replace(`"twist": 90`, `"twist": 0`)
-  files = [
-    ("planar.json", planar),
-    ("elbow.json", elbow),
-    ("ur5.json", ur5),
-    ("bad.json", `{"joints":[]}`),
-    ("point.json", point[..]),
-    ("flat.json", flat[..]),
-  ]
+  scenarios.run(main, autostart: false, files: examples, scene)
+}
 
-  scenarios.run(main, autostart: false, files: files.map(x => (x.0, x.1.bytes)), scene)
+fn run_on(description: Description, options: Str) -> CommandResult {
+  scenarios.write_file("arm.json", description.json())
+  run_command("arm.json {options}")
 }
 
 fn refused(message: Str) -> CommandResult {
@@ -99,13 +93,13 @@ test "the report is the same for any number of tasks" with scenarios {
 
 test "a grid that's too coarse may find nothing" with scenarios {
   with_tool(() => {
-    expect run_command("flat.json -s 360").stdout.contains("Found no singular cells.\n")
+    expect run_on(flat, "-s 360").stdout.contains("Found no singular cells.\n")
   })
 }
 
 test "the report warns if the determinant has no sign" with scenarios {
   with_tool(() => {
-    expect run_command("flat.json -s 45").stdout.contains("Warning: 3 joints move the hand in 2")
+    expect run_on(flat, "-s 45").stdout.contains("Warning: 3 joints move the hand in 2")
     expect not run_command("elbow.json -s 45").stdout.contains("Warning")
   })
 }
@@ -113,8 +107,9 @@ test "the report warns if the determinant has no sign" with scenarios {
 test "a description that can't be used is refused" with scenarios {
   with_tool(() => {
     expect run_command("x -s 5") == refused(`"x": no such file or folder`)
+    scenarios.write_file("bad.json", `{"joints":[]}`)
     expect run_command("bad.json -s 5") == refused(`bad.json: "joints": must list 2 to 8 joints`)
-    expect run_command("point.json -s 5")
+    expect run_on(point, "-s 5")
       == refused("the arm has no reach to set a threshold by, so give a --threshold")
   })
 }
@@ -174,17 +169,17 @@ test "a reader that goes away ends the tool with 141" with scenarios {
 
 // The first two axes are both upright, so the column's height can be either joint's offset.
 test "a column under the arm doesn't change which cells are found" with scenarios {
-  boom = `
+  boom = Description(`
     {"joints": [
-      {"length": 0.3, "offset": FIRST, "min": -150, "max": 150},
-      {"length": 0.2, "offset": SECOND, "twist": 90, "min": -150, "max": 150},
+      {"length": 0.3, "min": -150, "max": 150},
+      {"length": 0.2, "twist": 90, "min": -150, "max": 150},
       {"length": 0.1, "min": -150, "max": 150}
     ]}
-    `
+    `)
   with_tool(() => {
-    for (first, second) in [("0", "0"), ("1", "0"), ("0", "1")] {
-      scenarios.write_file("boom.json", boom.replace("FIRST", first).replace("SECOND", second))
-      expect run_command("boom.json -s 360,10,10 --brief").stdout.lines()[5..7] == [
+    for (first, second) in [(0, 0), (1, 0), (0, 1)] {
+      raised = boom.with_joint(1, "offset: {first}").with_joint(2, "offset: {second}")
+      expect run_on(raised, "-s 360,10,10 --brief").stdout.lines()[5..7] == [
         "Sweeping 900 cells with a threshold of 0.000216.",
         "Found 180 singular cells in 1 region.",
       ]
@@ -202,23 +197,6 @@ test "a last cell that's cut short doesn't push the others out of place" with sc
   })
 }
 
-// A PUMA 560, whose wrist's three axes meet at one point.
-const puma = `
-  {"joints": [
-    {"length": 0, "offset": 0.6718, "twist": 90, "min": -160, "max": 160},
-    {"length": 0.4318, "min": -110, "max": 110},
-    {"length": 0.0203, "offset": 0.15005, "twist": -90, "min": -135, "max": 135},
-    {"length": 0, "offset": 0.4318, "twist": 90, "min": -266, "max": 266},
-    {"length": 0, "twist": -90, "min": -100, "max": 100},
-    {"length": 0, "offset": 0.056, "min": -266, "max": 266}
-  ]}
-  `
-
-fn run_on(description: Str, options: Str) -> CommandResult {
-  scenarios.write_file("arm.json", description)
-  run_command("arm.json {options}")
-}
-
 test "with --orientation, every cell that spans a straight wrist is found" with scenarios {
   with_tool(() => {
     report = run_command("ur5.json --step 360,50,50,50,25,360 --orientation").stdout
@@ -232,10 +210,9 @@ test "with --orientation, every cell that spans a straight wrist is found" with 
 
 test "with --orientation, the tool changes only the hand's position" with scenarios {
   options = "--step 110,60,70,200,50,200 --orientation"
-  tool = `"length": 12.5, "offset": -40, "twist": 30`
   with_tool(() => {
     bare = run_on(puma, options).stdout.lines().map(line => Text(line))
-    fitted = run_on(puma.replace(`"length": 0, "offset": 0.056`, tool), options)
+    fitted = run_on(puma.with_joint(6, "length: 12.5, offset: -40, twist: 30"), options)
     expect bare.size > 100 and fitted.stdout.lines().size == bare.size
     for at, line in fitted.stdout.lines() {
       expect (line != bare[at]) == line.starts_with("  and the hand at")
@@ -246,14 +223,13 @@ test "with --orientation, the tool changes only the hand's position" with scenar
 test "--orientation needs a joint for each direction" with scenarios {
   too_few = refused("--orientation needs an arm with at least 6 joints, or 3 if it's planar")
   with_tool(() => {
-    five_joints = puma.replace(`{"length": 0.4318, "min": -110, "max": 110},`, "")
-    expect run_on(five_joints, "--step 30 --orientation") == too_few
-    expect run_on(puma.cut_text("100},").0 + "100}]}", "--step 30 --orientation") == too_few
-    for name in ["planar", "elbow", "point"] {
-      expect run_command("{name}.json -s 30 --orientation") == too_few
+    expect run_on(puma.without_joint(2), "--step 30 --orientation") == too_few
+    expect run_on(puma.without_joint(6), "--step 30 --orientation") == too_few
+    for description in [planar, elbow, point] {
+      expect run_on(description, "-s 30 --orientation") == too_few
     }
 
-    expect run_command("flat.json -s 30 --orientation").exit_code == 0
+    expect run_on(flat, "-s 30 --orientation").exit_code == 0
   })
 }
 
@@ -385,16 +361,7 @@ test "a PUMA's shoulder and elbow are mapped with its wrist held" with scenarios
 }
 
 test "a UR5's straight wrist is found, whatever its tool" with scenarios {
-  description = `
-    {"joints": [
-      {"length": 0, "offset": 0.089159, "twist": 90, "min": -180, "max": 180},
-      {"length": -0.425, "min": -180, "max": 180},
-      {"length": -0.39225, "min": 40, "max": 100},
-      {"length": 0, "offset": 0.10915, "twist": 90, "min": -180, "max": 180},
-      {"length": 0, "offset": 0.09465, "twist": -90, "min": -50, "max": 40},
-      {"length": 0, "offset": 0.0823, "min": -180, "max": 180}
-    ]}
-    `
+  description = ur5.with_joint(3, "min: 40, max: 100").with_joint(5, "min: -50, max: 40")
   options = "--step 22.5 --orientation --hold 6=0,1=0,2=-60,4=-90.25"
   expected = """
     Joint     Min     Max  Step  Cells
@@ -431,15 +398,14 @@ test "a UR5's straight wrist is found, whatever its tool" with scenarios {
   with_tool(() => {
     expect run_on(description, options) == CommandResult { stdout: expected }
 
-    tool = `"length": 0.12, "offset": 0.45, "twist": 30`
     moved = expected.replace("-0.672377, -0.191137, 0.617408", "-0.724845, -0.546979, 0.475187")
-    expect run_on(description.replace(`"length": 0, "offset": 0.0823`, tool), options)
+    expect run_on(description.with_joint(6, "length: 0.12, offset: 0.45, twist: 30"), options)
       == CommandResult { stdout: moved }
   })
 }
 
 test "a seven-axis arm's held joints still count in the warning" with scenarios {
-  description = `
+  description = Description(`
     {"joints": [
       {"length": 0, "offset": 0.34, "twist": -90, "min": -170, "max": 170},
       {"length": 0, "offset": 0, "twist": 90, "min": 10, "max": 90},
@@ -449,7 +415,7 @@ test "a seven-axis arm's held joints still count in the warning" with scenarios 
       {"length": 0, "offset": 0, "twist": 90, "min": -120, "max": 120},
       {"length": 0, "offset": 0.126, "twist": 0, "min": -175, "max": 175}
     ]}
-    `
+    `)
   options = "--step 1,40,1,20,1,1,1 --orientation --hold 1=0,3=30,5=20,6=60,7=0 --threshold 0.005 --picture 4 2"
   expected = """
     Joint  Min  Max  Step  Cells
@@ -491,13 +457,13 @@ test "a seven-axis arm's held joints still count in the warning" with scenarios 
 }
 
 test "a planar arm with its elbow held is drawn over the other two joints" with scenarios {
-  description = `
+  description = Description(`
     {"joints": [
       {"length": 0.4, "min": -90, "max": 90},
       {"length": 0.3, "min": -90, "max": 90},
       {"length": 0.1, "min": -90, "max": 90}
     ]}
-    `
+    `)
   options = "--step 60 --orientation --hold 2=90"
   expected = """
     Joint  Min  Max  Step  Cells
@@ -559,7 +525,7 @@ test "a joint can be held without --orientation" with scenarios {
 
     """
   with_tool(() => {
-    expect run_on(elbow, options) == CommandResult { stdout: expected }
+    expect run_command("elbow.json {options}") == CommandResult { stdout: expected }
   })
 }
 
@@ -596,7 +562,7 @@ test "if --min-cells leaves nothing out, the report is as before" with scenarios
     report = run_command("elbow.json -s 360,5,10")
     expect run_command("elbow.json -s 360,5,10 --min-cells 1") == report
     expect run_command("elbow.json -s 360,5,10 --min-cells 5") == report
-    expect run_command("flat.json -s 360 --min-cells 1000") == run_command("flat.json -s 360")
+    expect run_on(flat, "-s 360 --min-cells 1000") == run_on(flat, "-s 360")
   })
 }
 
@@ -634,16 +600,10 @@ test "--min-cells has to be a whole number, and at least 1" with scenarios {
 }
 
 test "a PUMA's regions of exactly --min-cells cells are listed" with scenarios {
-  description = `
-    {"joints": [
-      {"length": 0, "offset": 0.6718, "twist": 90, "min": -160, "max": 160},
-      {"length": 0.4318, "min": -90, "max": -70},
-      {"length": 0.0203, "offset": 0.15005, "twist": -90, "min": -85, "max": -40},
-      {"length": 0, "offset": 0.4318, "twist": 90, "min": -261, "max": 256},
-      {"length": 0, "twist": -90, "min": -100, "max": 100},
-      {"length": 0, "offset": 0.056, "min": -266, "max": 266}
-    ]}
-    `
+  description = puma
+    .with_joint(2, "min: -90, max: -70")
+    .with_joint(3, "min: -85, max: -40")
+    .with_joint(4, "min: -261, max: 256")
   options = "--step 30,10,15,15,30,30 --hold 1=0,5=60,6=0 --min-cells 3"
   expected = """
     Joint   Min  Max  Step  Cells
@@ -692,16 +652,10 @@ test "a PUMA's regions of exactly --min-cells cells are listed" with scenarios {
 }
 
 test "a UR5's region of 2 cells is left out at 3, and listed at 2" with scenarios {
-  description = `
-    {"joints": [
-      {"length": 0, "offset": 0.089159, "twist": 90, "min": -180, "max": 180},
-      {"length": -0.425, "min": -180, "max": 180},
-      {"length": -0.39225, "min": 160, "max": 180},
-      {"length": 0, "offset": 0.10915, "twist": 90, "min": -90, "max": -60},
-      {"length": 0, "offset": 0.09465, "twist": -90, "min": -170, "max": 170},
-      {"length": 0, "offset": 0.0823, "min": -180, "max": 180}
-    ]}
-    `
+  description = ur5
+    .with_joint(3, "min: 160, max: 180")
+    .with_joint(4, "min: -90, max: -60")
+    .with_joint(5, "min: -170, max: 170")
   options = "--step 30,30,5,15,20,30 --hold 1=0,2=45,6=0 --brief"
   expected = """
     Joint   Min  Max  Step  Cells
@@ -755,16 +709,10 @@ test "a UR5's region of 2 cells is left out at 3, and listed at 2" with scenario
 }
 
 test "--min-cells works with --orientation and --picture" with scenarios {
-  description = `
-    {"joints": [
-      {"length": 0, "offset": 0.089159, "twist": 90, "min": -180, "max": 180},
-      {"length": -0.425, "min": -125, "max": -80},
-      {"length": -0.39225, "min": -170, "max": 170},
-      {"length": 0, "offset": 0.10915, "twist": 90, "min": 130, "max": 160},
-      {"length": 0, "offset": 0.09465, "twist": -90, "min": -180, "max": 180},
-      {"length": 0, "offset": 0.0823, "min": -180, "max": 180}
-    ]}
-    `
+  description = ur5
+    .with_joint(2, "min: -125, max: -80")
+    .with_joint(3, "min: -170, max: 170")
+    .with_joint(4, "min: 130, max: 160")
   options = "--step 30,15,15,10,30,30 --orientation --hold 1=0,5=-30,6=0 --picture 4 2 --brief --min-cells 5"
   expected = """
     Joint   Min  Max  Step  Cells
@@ -806,16 +754,7 @@ test "--min-cells works with --orientation and --picture" with scenarios {
 }
 
 test "with no singular cells, nothing is said to be left out" with scenarios {
-  description = `
-    {"joints": [
-      {"length": 0, "offset": 0.6718, "twist": 90, "min": -160, "max": 160},
-      {"length": 0.4318, "min": -40, "max": 0},
-      {"length": 0.0203, "offset": 0.15005, "twist": -90, "min": -30, "max": 10},
-      {"length": 0, "offset": 0.4318, "twist": 90, "min": -266, "max": 266},
-      {"length": 0, "twist": -90, "min": -100, "max": 100},
-      {"length": 0, "offset": 0.056, "min": -266, "max": 266}
-    ]}
-    `
+  description = puma.with_joint(2, "min: -40, max: 0").with_joint(3, "min: -30, max: 10")
   options = "--step 20 --orientation --hold 1=0,4=0,5=45,6=0 --min-cells 1000"
   expected = """
     Joint  Min  Max  Step  Cells
@@ -849,8 +788,8 @@ const ur5_slice = "--step 22.5 --orientation --hold 1=0,2=-60,4=-90,6=0"
 // Joint 3's axis is tilted by 0.1 degrees, which moves the hand by under a millimeter.
 test "a calibrated UR5 has the UR5's singular cells" with scenarios {
   calibrated = ur5
-    .replace(`-0.425`, `0, "offset": 243.506816, "twist": 0.1, "angle_offset": 90`)
-    .replace(`-0.39225`, `-0.39225, "offset": -243.507187, "angle_offset": -90`)
+    .with_joint(2, "length: 0, offset: 243.506816, twist: 0.1, angle_offset: 90")
+    .with_joint(3, "offset: -243.507187, angle_offset: -90")
   with_tool(() => {
     expect run_on(calibrated, "{ur5_slice} --brief").stdout
       .contains("Found 124 singular cells in 1 region.")
@@ -858,16 +797,10 @@ test "a calibrated UR5 has the UR5's singular cells" with scenarios {
 }
 
 test "a UR5 with the least tilt that can be written has the UR5's threshold" with scenarios {
-  description = `
-    {"joints": [
-      {"length": 0, "offset": 0.089159, "twist": 90, "min": -180, "max": 180},
-      {"length": 0, "offset": 24350706.29306, "twist": 1e-06, "angle_offset": 90, "min": -180, "max": 180},
-      {"length": -0.39225, "offset": -24350706.29306, "angle_offset": -90, "min": 45, "max": 135},
-      {"length": 0, "offset": 0.10915, "twist": 90, "min": -180, "max": 180},
-      {"length": 0, "offset": 0.09465, "twist": -90, "min": 45, "max": 135},
-      {"length": 0, "offset": 0.0823, "min": -180, "max": 180}
-    ]}
-    `
+  description = ur5
+    .with_joint(2, "length: 0, offset: 24350706.29306, twist: 1e-06, angle_offset: 90")
+    .with_joint(3, "offset: -24350706.29306, angle_offset: -90, min: 45, max: 135")
+    .with_joint(5, "min: 45, max: 135")
   expected = """
     Joint  Min  Max  Step  Cells
         1    0    0  held      1
@@ -898,16 +831,7 @@ test "a UR5 with the least tilt that can be written has the UR5's threshold" wit
 }
 
 test "a tiny threshold finds all of a straight wrist, in millimeters" with scenarios {
-  description = `
-    {"joints": [
-      {"length": 0, "offset": 89.159, "twist": 90, "min": -180, "max": 180},
-      {"length": -425.0, "min": -180, "max": 180},
-      {"length": -392.25, "min": -180, "max": 180},
-      {"length": 0, "offset": 109.15, "twist": 90, "min": -180, "max": 180},
-      {"length": 0, "offset": 94.65, "twist": -90, "min": -180, "max": 180},
-      {"length": 0, "offset": 82.3, "min": -180, "max": 180}
-    ]}
-    `
+  description = ur5.in_millimeters()
   expected = """
     Joint   Min  Max  Step  Cells
         1     0    0  held      1
@@ -1005,9 +929,9 @@ test "a straight elbow's determinant reads 0, and is below any threshold" with s
 }
 
 test "a folded elbow's determinant reads 0, and is below any threshold" with scenarios {
-  description = `
+  description = Description(`
     {"joints": [{"length": 1, "min": -90, "max": 90}, {"length": 1, "min": -180, "max": 180}]}
-    `
+    `)
   expected = """
     Joint   Min  Max  Step  Cells
         1   -90   90    90      2
@@ -1040,7 +964,7 @@ test "a folded elbow's determinant reads 0, and is below any threshold" with sce
 
 // At the lower limit, the determinant is 0.12 sin(0.00001 degrees), or 2.0944e-8.
 test "a determinant that's small, but not 0, still counts" with scenarios {
-  description = planar.replace(`"min": -150, "max": 150`, `"min": 1e-05, "max": 90`)
+  description = planar.with_joint(2, "min: 1e-05, max: 90")
   expected = """
     Joint      Min  Max  Step  Cells
         1      -90   90    45      4
@@ -1200,10 +1124,7 @@ test "of corners that are exactly singular, the first is named" with scenarios {
 test "a tie that doesn't come from the first joint goes to the first corner too" with scenarios {
   with_tool(() => {
     for low in 1..90 {
-      description = planar
-        .replace(`"min": -150, "max": 150`, `"min": LOW, "max": HIGH`)
-        .replace("LOW", "{low}")
-        .replace("HIGH", "{180 - low}")
+      description = planar.with_joint(2, "min: {low}, max: {180 - low}")
       for step in [90, 180] {
         expect run_on(description, "--step {step} --threshold 1").stdout
           .contains("with the joints at (-90, {low})")
