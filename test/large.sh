@@ -5,13 +5,7 @@ set -eu
 step=${1:-2.5}
 cell_count=${2:-857,088}
 
-cat > arm.json <<'END'
-{"joints": [
-  {"length": 0, "offset": 0.67, "twist": 90, "min": -160, "max": 160},
-  {"length": 0.43, "min": -45, "max": 110},
-  {"length": 0.35, "min": -135, "max": 135}
-]}
-END
+cp "$(dirname "$0")/../examples/elbow.json" arm.json
 
 "$PROGRAM" arm.json --step "$step" --tasks 1 > alone
 grep -q "^Sweeping $cell_count cells" alone

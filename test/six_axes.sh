@@ -2,16 +2,7 @@
 # Maps a UR5 on real threads, whole and with joints held.
 set -eu
 
-cat > arm.json <<'END'
-{"joints": [
-  {"length": 0, "offset": 0.089159, "twist": 90, "min": -180, "max": 180},
-  {"length": -0.425, "min": -180, "max": 180},
-  {"length": -0.39225, "min": -180, "max": 180},
-  {"length": 0, "offset": 0.10915, "twist": 90, "min": -180, "max": 180},
-  {"length": 0, "offset": 0.09465, "twist": -90, "min": -180, "max": 180},
-  {"length": 0, "offset": 0.0823, "min": -180, "max": 180}
-]}
-END
+cp "$(dirname "$0")/../examples/ur5.json" arm.json
 
 # All 15 * 15 * 15 cells in which joint 5 passes 0 have to be marked.
 "$PROGRAM" arm.json --step 360,25,25,25,25,360 --orientation > whole

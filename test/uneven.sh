@@ -5,16 +5,7 @@ set -eu
 step=${1:-0.25}
 cell_count=${2:-4,147,200}
 
-cat > arm.json <<'END'
-{"joints": [
-  {"length": 0, "offset": 0.089159, "twist": 90, "min": -180, "max": 180},
-  {"length": -0.425, "min": -180, "max": 180},
-  {"length": -0.39225, "min": -180, "max": 180},
-  {"length": 0, "offset": 0.10915, "twist": 90, "min": -180, "max": 180},
-  {"length": 0, "offset": 0.09465, "twist": -90, "min": -180, "max": 180},
-  {"length": 0, "offset": 0.0823, "min": -180, "max": 180}
-]}
-END
+cp "$(dirname "$0")/../examples/ur5.json" arm.json
 
 export STET_MEMORY=50M
 "$PROGRAM" arm.json --step "360,$step,$step,360,180,360" --threshold 1e-9 --brief --tasks 4 > out
@@ -23,8 +14,8 @@ grep -q '^Found no singular cells' out
 
 # With eight joints, each of these cells has 128 corners that no cell before it has.
 joint='{"length": 1, "twist": 90, "min": 10, "max": 80}'
-echo "{\"joints\": [$joint, $joint, $joint, $joint, $joint, $joint, $joint, $joint]}" > arm.json
+echo "{\"joints\": [$joint, $joint, $joint, $joint, $joint, $joint, $joint, $joint]}" > eight.json
 for steps in 0.001,90,90,90,90,90,90,90 90,90,90,90,90,90,90,0.001; do
-  "$PROGRAM" arm.json --step "$steps" --brief --tasks 4 > out
+  "$PROGRAM" eight.json --step "$steps" --brief --tasks 4 > out
   grep -q '^Found no singular cells' out
 done
