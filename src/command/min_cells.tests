@@ -86,6 +86,41 @@ test "a region that's left out is drawn, but without its number" with scenarios 
   })
 }
 
+test "a region that's left out still counts in the Found line" with scenarios {
+  options = "--step 50 --hold 1=0 --brief --min-cells 2"
+  expected = """
+    Joint   Min  Max  Step  Cells
+        1     0    0  held      1
+        2   -45  110    50      4
+        3  -135  135    50      6
+
+    Sweeping 24 cells with a threshold of 0.000474552.
+    Found 10 singular cells in 2 regions.
+    Left out 1 region with fewer than 2 cells.
+
+    Region 1: 9 cells within [0, 0] [-45, 110] [-85, 135]
+      smallest |determinant| 0.000726398
+      with the joints at (0, 105, -35)
+      and the hand at (0.008415, 0, 1.414241)
+
+    Joint 3 (up) against joint 2 (across)
+     135 +--------------------------------------------------+
+     115 |................1111111111111111..................|
+      65 |................11111111111111111111111111111111..|
+      15 |................................1111111111111111..|
+     -35 |11111111111111111111111111111111111111111111111111|
+     -85 |................................................11|
+    -135 |################..................................|
+         +--------------------------------------------------+
+         -45                                              110
+    . clear   1-9 that region   # a later region   * several regions
+
+    """
+  with_tool(() => {
+    expect run_command("elbow.json {options}") == CommandResult { stdout: expected }
+  })
+}
+
 test "a PUMA's regions of exactly --min-cells cells are listed" with scenarios {
   description = puma
     .with_joint(2, "min: -90, max: -70")

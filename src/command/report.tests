@@ -1,6 +1,6 @@
 // The report's text, with and without --brief.
 import server/scenarios { CommandResult, run_command, start_command }
-import ../descriptions { flat }
+import ../descriptions { Description, flat }
 import ../main { run_on, with_tool }
 
 // The determinant is 0.12 sin(joint 2), which changes sign in the cells from -30 to 30.
@@ -70,5 +70,58 @@ test "a reader that goes away ends the tool with 141" with scenarios {
     process = start_command("planar.json -s 30")
     process.close_output()
     expect process.wait_for_exit(1m) == 141
+  })
+}
+
+test "two joints that aren't in one plane are singular with the hand on the first axis"
+    with scenarios {
+  description = Description(`
+    {"joints": [
+      {"length": 0, "offset": 0.5, "twist": 90, "min": -90, "max": 90},
+      {"length": 0.25, "min": -120, "max": 100}
+    ]}
+    `)
+  options = "--step 180,30"
+  expected = """
+    Joint   Min  Max  Step  Cells
+        1   -90   90   180      1
+        2  -120  100    30      8
+
+    Sweeping 8 cells with a threshold of 6.25e-05.
+    Warning: 2 joints move the hand in 3 directions, so the determinant has no sign.
+    A singular pose is found only if a corner near it is below the threshold.
+    Found 4 singular cells in 2 regions.
+
+    Region 1: 2 cells within [-90, 90] [-120, -60]
+      smallest |determinant| 0
+      with the joints at (-90, -90)
+      and the hand at (0, 0, 0.25)
+        [-90,  90] [-120,  -90]  0            below threshold
+        [-90,  90] [ -90,  -60]  0            below threshold
+
+    Region 2: 2 cells within [-90, 90] [60, 100]
+      smallest |determinant| 0
+      with the joints at (-90, 90)
+      and the hand at (0, 0, 0.75)
+        [-90,  90] [  60,   90]  0            below threshold
+        [-90,  90] [  90,  100]  0            below threshold
+
+    Joint 2 (up) against joint 1 (across)
+     100 +----------------------------------------------------------------+
+      90 |2222222222222222222222222222222222222222222222222222222222222222|
+      60 |2222222222222222222222222222222222222222222222222222222222222222|
+      30 |................................................................|
+       0 |................................................................|
+     -30 |................................................................|
+     -60 |................................................................|
+     -90 |1111111111111111111111111111111111111111111111111111111111111111|
+    -120 |1111111111111111111111111111111111111111111111111111111111111111|
+         +----------------------------------------------------------------+
+         -90                                                             90
+    . clear   1-9 that region   # a later region   * several regions
+
+    """
+  with_tool(() => {
+    expect run_on(description, options) == CommandResult { stdout: expected }
   })
 }
