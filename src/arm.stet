@@ -1,7 +1,6 @@
 // An arm's description: a chain of turning joints, in standard Denavit-Hartenberg form.
 import json { Json }
 import ./angles { Angle, max_joints }
-import ./chain
 
 // The bound keeps every determinant finite.
 pub type Distance = F64 where it.abs() <= 1e9, "must be from -1e9 to 1e9"
@@ -20,6 +19,16 @@ pub Joint is Json
 
 fn Joint.is_parallel_to_next(self) -> Bool { @twist % 180 == 0 }
 
+// Two axes count as parallel up to the first of these many degrees, and not at all from the second.
+const slight_tilt = 10.0
+const bend = 30.0
+
+// How fully this joint's axis and the next count as parallel when the arm is measured, from 0 to 1.
+pub fn Joint.parallelism(self) -> F64 {
+  tilt = F64(angles.half_turns(@twist).1).abs()
+  ((bend - tilt) / (bend - slight_tilt)).clamp(0.0, 1.0)
+}
+
 pub type Joints = List<Joint> where 2 <= it.size <= max_joints, "must list 2 to 8 joints"
 
 pub data Arm { joints: Joints }
@@ -31,10 +40,13 @@ pub fn parse(description: [u8]) -> Arm {
   json.decode_strict<Arm>(description, accepts_non_finite: false)
 }
 
+// The last joint's link is the tool, which ends at the hand. Each of the others ends at an axis.
+pub fn Arm.joints_before_tool(self) -> [Joint] { @joints[..@joints.size - 1] }
+
 // Whether all the axes are parallel, so that the hand never leaves one plane. The last twist
 // only turns the hand.
 pub fn Arm.is_planar(self) -> Bool {
-  @joints[..@joints.size - 1].all(joint => joint.is_parallel_to_next())
+  @joints_before_tool().all(joint => joint.is_parallel_to_next())
 }
 
 // Which of the hand's motions count.
@@ -51,23 +63,4 @@ pub fn Arm.direction_count(self, motion: Motion) -> Int {
 // Whether the Jacobian is square. If it isn't, the determinant is never negative.
 pub fn Arm.has_signed_determinant(self, motion: Motion) -> Bool {
   @joints.size == @direction_count(motion)
-}
-
-// A length to the power that a determinant's units have, so that a threshold which is a fraction of
-// it marks the same cells whether the arm is measured in meters or millimeters.
-// Turning is measured in radians, so it adds nothing to that power.
-pub fn Arm.determinant_scale(self, motion: Motion) -> F64 {
-  @reach(motion).powi(min(@joints.size, @direction_count(:moving)))
-}
-
-fn Arm.reach(self, motion: Motion) -> F64 { chain.reach(@chain(motion)) }
-
-// The links that the determinant depends on. If turning counts, they end at the last joint's axis.
-pub fn Arm.chain(self, motion: Motion) -> List<Joint> {
-  last = @joints.size - 1
-  var links = copy @joints[..last]
-
-  // The last twist only turns the hand. A right angle makes the last link end its run, at the hand.
-  if motion is :moving { links.push(Joint { ..@joints[last], twist: 90 }) }
-  links
 }

@@ -3,7 +3,8 @@ import vectors { Vec3, vec3 }
 import extra/dual { Dual, Elementary }
 import ./angles { Configuration, max_joints }
 import ./arm { Arm, Motion }
-import ./chain { Anchored, Link }
+import ./chain { Chain, Link }
+import ./resolution { determinant_scale }
 import ./verdict { Resolution }
 
 // A number, with its derivative with respect to each joint's angle in radians.
@@ -16,8 +17,8 @@ const finest_detail = 1e-12
 
 // An arm, with all that doesn't depend on its pose worked out once.
 pub type Kinematics {
-  to_hand: Anchored,
-  to_last_axis: Anchored,
+  to_hand: Chain,
+  to_last_axis: Chain,
   angle_offsets: Configuration,
   is_planar: Bool,
   motion: Motion,
@@ -27,15 +28,15 @@ pub type Kinematics {
 pub fn Kinematics.new(arm: Arm, motion: Motion) -> Kinematics {
   require motion is :moving or arm.joints.size >= arm.direction_count(motion)
 
-  claim identical(result.resolution, arm.determinant_scale(motion) * finest_detail)
+  claim identical(result.resolution, determinant_scale(arm, motion) * finest_detail)
 
   Kinematics {
-    to_hand: Anchored(arm.chain(:moving)),
-    to_last_axis: Anchored(arm.chain(:moving_and_turning)),
+    to_hand: Chain.to_hand(arm),
+    to_last_axis: Chain.to_last_axis(arm),
     angle_offsets: Configuration.of(arm.joints, joint => F64(joint.angle_offset)),
     is_planar: arm.is_planar(),
     motion,
-    resolution: arm.determinant_scale(motion) * finest_detail,
+    resolution: determinant_scale(arm, motion) * finest_detail,
   }
 }
 
@@ -200,8 +201,8 @@ pub proof fn the_tool_is_ignored(a: Arm, b: Arm, pose: Configuration) {
 
   claim a.direction_count(:moving_and_turning) == b.direction_count(:moving_and_turning)
   claim identical(
-    a.determinant_scale(:moving_and_turning),
-    b.determinant_scale(:moving_and_turning),
+    determinant_scale(a, :moving_and_turning),
+    determinant_scale(b, :moving_and_turning),
   )
   claim if Kinematics(a, :moving_and_turning) returns first
       and Kinematics(b, :moving_and_turning) returns second {

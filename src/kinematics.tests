@@ -120,8 +120,8 @@ test "descriptions that have the same determinants have the same scale" (
   pose = links.map(link => Int(link.angle))
   expect determinant_of(moved, pose).is_near(determinant_of(joints, pose), 1e-8)
   for motion in Motion.all {
-    expect Arm { joints: moved }.determinant_scale(motion)
-      == Arm { joints }.determinant_scale(motion)
+    expect determinant_scale(Arm { joints: moved }, motion)
+      == determinant_scale(Arm { joints }, motion)
   }
 }
 

@@ -4,6 +4,7 @@ import ./arm { Arm, Joint }
 import ./grid { Grid, Holds, Step }
 import ./kinematics { Kinematics }
 import ./merge { SingularMap }
+import ./resolution { determinant_scale }
 import ./space { JointSpace, SingularCell }
 import ./verdict { Threshold }
 
@@ -81,7 +82,7 @@ fn SmallJoint.spans(self) -> List<List<Int>> {
 // Evaluates each cell by itself, with none of the grid's arithmetic.
 pub fn SmallArm.singular_cells(self) -> List<SingularCell> {
   kinematics = Kinematics(@arm(), :moving)
-  detail = @arm().determinant_scale(:moving) * 1e-12
+  detail = determinant_scale(@arm(), :moving) * 1e-12
   every_corner = combinations(@joints.map(joint => {
     var edges = joint.spans().flat_map(span => span)
     edges.dedup()

@@ -4,6 +4,7 @@ import ./arm { Arm, Joint, Motion }
 import ./grid { Grid, Step }
 import ./kinematics { Kinematics }
 import ./model { SmallArm, TiltChoice }
+import ./resolution { determinant_scale }
 import ./verdict { Reason }
 
 fn check_slice(small: SmallArm, expected: [SingularCell], slice: Slice) {
@@ -187,8 +188,8 @@ test "a threshold marks a cell if it's clearly above the determinant, and not if
 
   var twin = posed(drawn, motion, 10.0.powi(drawn.unit))
   twin.joints[0].angle_offset = Angle(turn)
-  scale = twin.determinant_scale(motion)
-  equal = smallest / arm.determinant_scale(motion) * scale
+  scale = determinant_scale(twin, motion)
+  equal = smallest / determinant_scale(arm, motion) * scale
   expect only_cell(twin, motion, equal)?.reason != :below_threshold
   expect only_cell(twin, motion, equal + scale * 2e-12)?.reason == :below_threshold
 }
