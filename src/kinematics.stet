@@ -4,16 +4,12 @@ import extra/dual { Dual, Elementary }
 import ./angles { Configuration, max_joints }
 import ./arm { Arm, Motion }
 import ./chain { Chain, Link }
-import ./resolution { determinant_scale }
-import ./verdict { Resolution }
+import ./resolution { Resolution, determinant_scale, resolution_of, zero_if_unresolved }
 
 // A number, with its derivative with respect to each joint's angle in radians.
 type Tracked = Dual<F64, max_joints>
 
 fn fixed(value: F64) -> Tracked { Dual { v: value, d: [0.0; max_joints] } }
-
-// As a fraction of a determinant's scale. Rounding moves one by about a thousandth of this.
-const finest_detail = 1e-12
 
 // An arm, with all that doesn't depend on its pose worked out once.
 pub type Kinematics {
@@ -28,7 +24,7 @@ pub type Kinematics {
 pub fn Kinematics.new(arm: Arm, motion: Motion) -> Kinematics {
   require motion is :moving or arm.joints.size >= arm.direction_count(motion)
 
-  claim identical(result.resolution, determinant_scale(arm, motion) * finest_detail)
+  claim identical(result.resolution, resolution_of(arm, motion))
 
   Kinematics {
     to_hand: Chain.to_hand(arm),
@@ -36,7 +32,7 @@ pub fn Kinematics.new(arm: Arm, motion: Motion) -> Kinematics {
     angle_offsets: Configuration.of(arm.joints, joint => F64(joint.angle_offset)),
     is_planar: arm.is_planar(),
     motion,
-    resolution: determinant_scale(arm, motion) * finest_detail,
+    resolution: resolution_of(arm, motion),
   }
 }
 
@@ -78,7 +74,6 @@ fn Kinematics.hand_at(self, radians: [F64; max_joints]) -> Hand {
 
 // If the Jacobian isn't square, this is the product of its singular values, which is never
 // negative. Like a determinant, that's 0 exactly where the Jacobian loses rank.
-// Rounding leaves it only near 0 there, so whatever is within the resolution of 0 is taken as 0.
 pub inline fn Kinematics.determinant(self, pose: Configuration) -> F64 {
   var radians = (pose + @angle_offsets).radians()
   radians[0] = 0.0  // The first joint turns the whole arm, so it could only change the rounding.
@@ -87,7 +82,7 @@ pub inline fn Kinematics.determinant(self, pose: Configuration) -> F64 {
     :moving_and_turning => turning_determinant(@to_last_axis.links, radians, @is_planar)
   }
 
-  if value.abs() <= @resolution { 0.0 } else { value }
+  zero_if_unresolved(value, @resolution)
 }
 
 fn Kinematics.moving_determinant(self, radians: [F64; max_joints]) -> F64 {

@@ -4,9 +4,8 @@ import ./arm { Arm, Joint }
 import ./grid { Grid, Holds, Step }
 import ./kinematics { Kinematics }
 import ./merge { SingularMap }
-import ./resolution { determinant_scale }
+import ./resolution { Threshold, determinant_scale }
 import ./space { JointSpace, SingularCell }
-import ./verdict { Threshold }
 
 type Length = Int where 0 <= it <= 3
 type Quarters = Int where -1 <= it <= 2

@@ -5,8 +5,7 @@ import ./arm { Arm, Motion }
 import ./grid { Grid, Holds, Step }
 import ./lattice { Count }
 import ./picture { View }
-import ./resolution { determinant_scale }
-import ./verdict { Threshold }
+import ./resolution { Threshold, default_threshold }
 
 // Finds the poses at which a robot arm's hand loses a direction of motion.
 pub data Options {
@@ -106,7 +105,7 @@ pub fn Options.grid_for(self, arm: Arm, holds: Holds) -> Grid {
 }
 
 pub fn Options.threshold_for(self, arm: Arm, motion: Motion) -> Threshold {
-  @threshold else Threshold.of(determinant_scale(arm, motion) / 1000.0) else fail Misuse.no_reach
+  @threshold else default_threshold(arm, motion) else fail Misuse.no_reach
 }
 
 // Turning the first joint turns the whole arm, which never changes the determinant. So by default

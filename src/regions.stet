@@ -2,8 +2,9 @@
 import graph { UnionFind }
 import ./lattice { Lattice }
 import ./merge { SingularMap }
+import ./resolution { Resolution, ties_with_smallest }
 import ./space { SingularCell }
-import ./verdict { Magnitude, Resolution }
+import ./verdict { Magnitude }
 
 part proofs/regions
 
@@ -29,7 +30,7 @@ pub fn Region.nearest(self, resolution: Resolution) -> SingularCell {
     if cell.smallest <= @smallest + resolution { result.number <= cell.number }
   }
 
-  @cells.first_where(cell => cell.smallest <= @smallest + resolution)
+  @cells.first_where(cell => ties_with_smallest(cell.smallest, @smallest, resolution))
     else panic("the smallest ties with itself")
 }
 

@@ -6,7 +6,7 @@ import ./arm { Arm, Motion }
 import ./grid { Axis, Grid }
 import ./kinematics { Kinematics }
 import ./regions { Region }
-import ./verdict { Threshold }
+import ./resolution { Threshold }
 
 pub fn degrees(angle: Degrees) -> Text { angle.text().without_trailing_zeros() }
 fn magnitude(value: F64) -> Text { printf.format_double(value, 'g', 6) }

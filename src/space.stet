@@ -2,7 +2,8 @@
 // tables, and share no code with the functions that are proved to follow them.
 import ./grid { Grid }
 import ./kinematics { Kinematics }
-import ./verdict { Magnitude, Reason, Threshold }
+import ./resolution { Threshold }
+import ./verdict { Magnitude, Reason }
 
 // An arm's joint space, split into cells. These are all that the map depends on.
 pub data JointSpace { arm: Kinematics, grid: Grid, threshold: Threshold }

@@ -1,13 +1,8 @@
 // The rule for whether a cell is singular.
-
-// It's above 0 so that a corner at which the determinant is exactly 0 always marks its cell.
-pub type Threshold = F64 where it > 0.0 and it.is_finite(), "must be above 0"
+import ./resolution { Resolution, Threshold, is_below_threshold, ties_with_smallest }
 
 pub type Determinant = F64 where it.is_finite()
 pub type Magnitude = F64 where it >= 0.0
-
-// Magnitudes that differ by no more than this count as equal, since rounding may have parted them.
-pub type Resolution = F64 where it >= 0.0 and it.is_finite()
 
 // Why a cell is singular. If both reasons hold, the threshold is given.
 pub table Reason  | label: Str {
@@ -60,7 +55,7 @@ pub fn judge(corners: [Determinant], threshold: Threshold, resolution: Resolutio
     if corner.abs() < smallest { smallest = corner.abs() }
   }
 
-  reason: Reason = if smallest == 0.0 or smallest < threshold - resolution {
+  reason: Reason = if is_below_threshold(smallest, threshold, resolution) {
     :below_threshold
   } else if corners.any(corner => corner < 0.0) and corners.any(corner => corner > 0.0) {
     :changes_sign
@@ -68,6 +63,6 @@ pub fn judge(corners: [Determinant], threshold: Threshold, resolution: Resolutio
     return none
   }
 
-  nearest = corners.find_where(corner => corner.abs() <= smallest + resolution)
+  nearest = corners.find_where(corner => ties_with_smallest(corner.abs(), smallest, resolution))
   Verdict { reason, nearest: nearest else panic("the smallest ties with itself"), smallest }
 }
