@@ -61,7 +61,7 @@ fn find_regions(space: JointSpace, task_count: TaskCount) -> List<Region> {
   claim if succeeds {
     every region in result {
       resolution = space.arm.resolution
-      named = region.nearest(resolution)
+      named = region.named_cell(resolution)
       region.has(named.number)
         and space.describes(named)
         and named.smallest <= region.smallest + resolution

@@ -94,13 +94,13 @@ pub fn SmallArm.singular_cells(self) -> List<SingularCell> {
     values = corners.map(pose => kinematics.determinant(Configuration.of(pose, at => F64(at))))
     changes_sign = values.any(a => values.any(b => a < 0.0 < b))
     smallest = values.map(value => value.abs()).min() else panic("a cell has corners")
-    nearest = values.find_where(value => value.abs() - smallest <= detail) else panic("one is")
+    named = values.find_where(value => value.abs() - smallest <= detail) else panic("one is")
     is_below = values.any(value => threshold - value.abs() > detail)
     if changes_sign or is_below {
       cells.push(SingularCell {
         number,
         reason: if is_below { :below_threshold } else { :changes_sign },
-        corner: every_corner.find(corners[nearest]) else panic("every corner is listed"),
+        named_corner: every_corner.find(corners[named]) else panic("every corner is listed"),
         smallest,
       })
     }

@@ -13,7 +13,7 @@ fn picture_of(counts: [Int], numbers: [Int], view: View, listed_count: Size? = n
 
 fn picture_in(grid: Grid, numbers: [Int], view: View, listed_count: Size? = none) -> Text {
   cells = numbers.map(number => {
-    SingularCell { number, reason: :changes_sign, corner: 0, smallest: 0.0 }
+    SingularCell { number, reason: :changes_sign, named_corner: 0, smallest: 0.0 }
   })
 
   found = regions.group(model.map_of(grid.cells.size(), cells), grid.cells)

@@ -22,8 +22,8 @@ fn Region.new(take cells: List<SingularCell>) -> Region {
   Region { cells, smallest }
 }
 
-// The first of the cells that tie for nearest to singular.
-pub fn Region.nearest(self, resolution: Resolution) -> SingularCell {
+// The cell whose corner the report names, which is the first that ties with the region's smallest.
+pub fn Region.named_cell(self, resolution: Resolution) -> SingularCell {
   claim any cell in @cells { identical(cell, result) }
   claim result.smallest <= @smallest + resolution
   claim every cell in @cells {

@@ -3,7 +3,7 @@ import ./lattice { Count }
 import ./model
 
 fn cell(number: Int, smallest: F64 = 0.0) -> SingularCell {
-  SingularCell { number, reason: :changes_sign, corner: 0, smallest }
+  SingularCell { number, reason: :changes_sign, named_corner: 0, smallest }
 }
 
 fn regions_of(counts: [Count], take cells: List<SingularCell>) -> List<Region> {
@@ -32,14 +32,14 @@ test "two arms that meet late are one region, and the largest region is first" {
 
 test "an empty map has no regions" { expect grouped([2, 2], []).is_empty() }
 
-test "a region's nearest cell is the first with its smallest determinant" {
+test "a region's named cell is the first with its smallest determinant" {
   regions = regions_of([5, 1], [cell(0, 3.0), cell(1, 2.0), cell(2, 2.0), cell(4, 1.0)])
-  expect regions.map(region => region.nearest(0.0)) == [cell(1, 2.0), cell(4, 1.0)]
+  expect regions.map(region => region.named_cell(0.0)) == [cell(1, 2.0), cell(4, 1.0)]
 }
 
 test "a cell within the resolution of a region's smallest ties with it, and ties don't chain" {
   region = regions_of([3, 1], [cell(0, 3.0), cell(1, 2.5), cell(2, 2.0)])[0]
-  expect region.nearest(0.5) == cell(1, 2.5) and region.smallest == 2.0
+  expect region.named_cell(0.5) == cell(1, 2.5) and region.smallest == 2.0
 }
 
 // How many steps along the axes lead from one cell to the other.

@@ -48,11 +48,11 @@ pub fn left_out(region_count: Int, min_cells: Int) -> Text {
   "Left out {regions} with fewer than {min_cells.with_noun("cell", "cells")}.\n"
 }
 
-// A region's size and extent, and the pose at which it's nearest to singular.
+// A region's size and extent, and the first pose that ties for its smallest determinant.
 pub fn region_summary(arm: Kinematics, grid: Grid, number: Int, region: Region) -> Text {
-  nearest = region.nearest(arm.resolution)
+  named = region.named_cell(arm.resolution)
   extents = List.filled_by(grid.axes.size, joint => {
-    var (low, high) = grid.span(nearest.number, joint)
+    var (low, high) = grid.span(named.number, joint)
     for cell in region.cells {
       (start, end) = grid.span(cell.number, joint)
       low = min(low, start)
@@ -62,7 +62,7 @@ pub fn region_summary(arm: Kinematics, grid: Grid, number: Int, region: Region) 
     "[{degrees(low)}, {degrees(high)}]"
   })
 
-  corner = nearest.corner
+  corner = named.named_corner
   pose = List.filled_by(grid.axes.size, joint => degrees(grid.corner_angle(corner, joint)))
   hand = arm.hand(grid.pose_at(corner)).position
   """

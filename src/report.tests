@@ -6,7 +6,7 @@ import ./space { SingularCell }
 
 // Corner 9 is at (30, 0, 90), where the upper arm is level and the forearm points straight up. So
 // the hand is 0.4 out along 30 degrees, and 0.5 + 0.3 high.
-test "a region's summary has its number, its extent, and the pose and hand at its nearest corner" {
+test "a region's summary has its number, its extent, and the pose and hand at its named corner" {
   robot = Arm {
     joints: [
       Joint { length: 0.0, offset: 0.5, twist: 90, min: -15, max: 30 },
@@ -17,8 +17,8 @@ test "a region's summary has its number, its extent, and the pose and hand at it
 
   grid = Grid.of(robot, [Step(45), Step(22.5), Step(45)]) else panic("it's small")
   cells: List<SingularCell> = [
-    SingularCell { number: 0, reason: :changes_sign, corner: 0, smallest: 0.5 },
-    SingularCell { number: 1, reason: :changes_sign, corner: 9, smallest: 0.048 },
+    SingularCell { number: 0, reason: :changes_sign, named_corner: 0, smallest: 0.5 },
+    SingularCell { number: 1, reason: :changes_sign, named_corner: 9, smallest: 0.048 },
   ]
 
   found = regions.group(model.map_of(2, cells), grid.cells)

@@ -8,8 +8,9 @@ import ./verdict { Magnitude, Reason }
 // An arm's joint space, split into cells. These are all that the map depends on.
 pub data JointSpace { arm: Kinematics, grid: Grid, threshold: Threshold }
 
-// `smallest` is the smallest magnitude at any of its corners, and `corner` ties with that.
-pub data SingularCell { number: Int, reason: Reason, corner: Int, smallest: Magnitude }
+// `smallest` is the smallest magnitude at any of its corners. `named_corner` is the number in the
+// grid of the first that ties with it.
+pub data SingularCell { number: Int, reason: Reason, named_corner: Int, smallest: Magnitude }
 
 pub fn JointSpace.is_identical(self, other: JointSpace) -> Bool {
   claim if result { identical(self, other) }
@@ -48,8 +49,8 @@ pub spec fn JointSpace.is_singular(self, cell: Int) -> Bool {
 pub spec fn JointSpace.describes(self, cell: SingularCell) -> Bool {
   opaque
   (cell.reason is :below_threshold) == @is_below_threshold(cell.number)
-    and @grid.is_corner_of(cell.corner, cell.number)
-    and @determinant(cell.corner).abs() <= cell.smallest + @arm.resolution
+    and @grid.is_corner_of(cell.named_corner, cell.number)
+    and @determinant(cell.named_corner).abs() <= cell.smallest + @arm.resolution
     and (any corner: Int {
       @grid.is_corner_of(corner, cell.number)
         and identical(cell.smallest, @determinant(corner).abs())
@@ -57,7 +58,7 @@ pub spec fn JointSpace.describes(self, cell: SingularCell) -> Bool {
     and every corner: Int {
       if @grid.is_corner_of(corner, cell.number) {
         cell.smallest <= @determinant(corner).abs()
-          and (cell.corner <= corner
+          and (cell.named_corner <= corner
             or @determinant(corner).abs() > cell.smallest + @arm.resolution)
       }
     }

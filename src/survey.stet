@@ -29,7 +29,7 @@ pub fn survey(space: JointSpace, slice: Slice) -> Findings {
     // The cells before this one are listed as the rules say.
     invariant space.lists(cells, slice.start, number)
 
-    if number == table.slice.end {
+    if number == table.piece.end {
       table = CornerTable(space, first_piece(space.grid, Slice { start: number, end: slice.end }))
     }
 
@@ -69,13 +69,14 @@ fn table_size(offsets: [Int], width: Int) -> Int {
   size
 }
 
-// The determinants at a slice's corners. Cells share corners, so each is worked out just once.
+// The determinants at the corners of one piece of a slice. Its cells share corners, and the table
+// works each out once. A corner that two pieces share is worked out for both.
 //
 // The cells' first corners lie in one window of corner numbers, which begins at `first`. Their
 // other corners lie in copies of that window, moved by each of the `offsets`. Windows that overlap
 // share their values, and the corners between windows are left out.
 type CornerTable {
-  slice: Slice,
+  piece: Slice,
   first: Int,
   offsets: List<Int>,
   window_starts: List<Int>,  // in `values`, for each offset
@@ -96,9 +97,9 @@ spec fn has_window(
 }
 
 spec fn CornerTable.is_for(self, space: JointSpace) -> Bool {
-  last = space.grid.first_corner_of(@slice.end - 1)
-  @slice.end <= space.grid.cells.size()
-    and @first == space.grid.first_corner_of(@slice.start)
+  last = space.grid.first_corner_of(@piece.end - 1)
+  @piece.end <= space.grid.cells.size()
+    and @first == space.grid.first_corner_of(@piece.start)
     and space.grid.are_corner_offsets(@offsets)
     and @window_starts.size == @offsets.size
     and every n, start in @window_starts {
@@ -106,17 +107,17 @@ spec fn CornerTable.is_for(self, space: JointSpace) -> Bool {
     }
 }
 
-fn CornerTable.new(space: JointSpace, slice: Slice) -> CornerTable {
-  proved require slice.end <= space.grid.cells.size()
+fn CornerTable.new(space: JointSpace, piece: Slice) -> CornerTable {
+  proved require piece.end <= space.grid.cells.size()
 
-  claim result.slice == slice and result.is_for(space)
+  claim result.piece == piece and result.is_for(space)
 
-  first = space.grid.first_corner(slice.start)
-  last = space.grid.first_corner(slice.end - 1)
+  first = space.grid.first_corner(piece.start)
+  last = space.grid.first_corner(piece.end - 1)
   offsets = space.grid.corner_offsets()
   proof grid.offsets_ascend(space.grid, offsets)
-  proof grid.offsets_lead_to_corners(space.grid, offsets, slice.end - 1)
-  proof grid.first_corners_ascend(space.grid, slice.start, slice.end - 1)  // No window is empty.
+  proof grid.offsets_lead_to_corners(space.grid, offsets, piece.end - 1)
+  proof grid.first_corners_ascend(space.grid, piece.start, piece.end - 1)  // No window is empty.
 
   var window_starts = List<Int>(), values = List<Determinant>(), next_corner = first
   for n, offset in offsets {
@@ -145,12 +146,12 @@ fn CornerTable.new(space: JointSpace, slice: Slice) -> CornerTable {
     window_starts.push(start)
   }
 
-  CornerTable { slice, first, offsets, window_starts, values }
+  CornerTable { piece, first, offsets, window_starts, values }
 }
 
 // Returns none if the cell isn't singular.
 fn CornerTable.judge(self, space: JointSpace, number: Int) -> SingularCell? {
-  proved require @is_for(space), @slice.start <= number < @slice.end
+  proved require @is_for(space), @piece.start <= number < @piece.end
 
   claim (result is not none) == space.is_singular(number)
   claim if result is some(cell) { cell.number == number and space.describes(cell) }
@@ -158,10 +159,10 @@ fn CornerTable.judge(self, space: JointSpace, number: Int) -> SingularCell? {
   first_corner = space.grid.first_corner(number)
 
   // The cell's first corner is inside the window, so each of its corners is in the table.
-  proof grid.first_corners_ascend(space.grid, @slice.start, number)
+  proof grid.first_corners_ascend(space.grid, @piece.start, number)
 
   // This is the window's other end.
-  proof grid.first_corners_ascend(space.grid, number, @slice.end - 1)
+  proof grid.first_corners_ascend(space.grid, number, @piece.end - 1)
   corners = @window_starts.map(start => @values[start + (first_corner - @first)])
   prove every n, offset in @offsets {
     identical(corners[n], space.determinant(first_corner + offset))
@@ -178,7 +179,7 @@ fn CornerTable.judge(self, space: JointSpace, number: Int) -> SingularCell? {
   SingularCell {
     number,
     reason: found.reason,
-    corner: first_corner + @offsets[found.nearest],
+    named_corner: first_corner + @offsets[found.named_corner],
     smallest: found.smallest,
   }
 }

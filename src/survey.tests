@@ -34,7 +34,7 @@ test "slices that cross rows and layers have the model's singular cells" {
   }
 }
 
-test "a slice works out only the corners that it needs, each once" {
+test "a table works out only the corners that its piece needs, each once" {
   small = model.elbow()
   expect corners_kept(small, Slice { start: 40, end: 41 }) == 8
   expect corners_kept(small, Slice { start: 0, end: 75 }) == small.grid().corners.size()
@@ -52,13 +52,13 @@ test "a table has the size that's foreseen for it" (drawn: SmallArm, a: Size, b:
   small = each(drawn.released(), drawn)
   grid = small.grid()
   start = a % grid.cells.size()
-  slice = Slice { start, end: start + b % (grid.cells.size() - start) + 1 }
-  width = grid.first_corner(slice.end - 1) + 1 - grid.first_corner(start)
-  expect corners_kept(small, slice) == table_size(grid.corner_offsets(), width)
+  piece = Slice { start, end: start + b % (grid.cells.size() - start) + 1 }
+  width = grid.first_corner(piece.end - 1) + 1 - grid.first_corner(start)
+  expect corners_kept(small, piece) == table_size(grid.corner_offsets(), width)
 }
 
-fn corners_kept(small: SmallArm, slice: Slice) -> Int {
-  CornerTable(small.space(), slice).values.size
+fn corners_kept(small: SmallArm, piece: Slice) -> Int {
+  CornerTable(small.space(), piece).values.size
 }
 
 type Hundredths = Int where -100 <= it <= 100
@@ -130,7 +130,7 @@ test "an exactly singular corner marks its cell, for any arm, unit and threshold
   motion = each(Motion.all)
   arm = straightened(drawn, motion) else return
   expect only_cell(arm, motion, each(5e-324, 1e-20, 1.0))
-    == SingularCell { number: 0, reason: :below_threshold, corner: 0, smallest: 0.0 }
+    == SingularCell { number: 0, reason: :below_threshold, named_corner: 0, smallest: 0.0 }
 }
 
 fn bare() -> Joint { Joint { length: 0.0, min: 0, max: 10 } }

@@ -10,8 +10,9 @@ pub table Reason  | label: Str {
   below_threshold | "below threshold"
 }
 
-// `smallest` is the corners' smallest magnitude, and `nearest` is the first that ties with it.
-pub data Verdict { reason: Reason, nearest: Size, smallest: Magnitude }
+// `smallest` is the corners' smallest magnitude. `named_corner` is the position among them of the
+// first that ties with it.
+pub data Verdict { reason: Reason, named_corner: Size, smallest: Magnitude }
 
 pub spec fn changes_sign(corners: [Determinant]) -> Bool {
   (any corner in corners { corner < 0.0 }) and (any corner in corners { corner > 0.0 })
@@ -37,11 +38,11 @@ pub fn judge(corners: [Determinant], threshold: Threshold, resolution: Resolutio
   claim (result is not none) == is_singular(corners, threshold, resolution)
   claim if result is some(verdict) {
     (verdict.reason is :below_threshold) == is_below(verdict.smallest, threshold, resolution)
-      and verdict.nearest < corners.size
+      and verdict.named_corner < corners.size
       and (any corner in corners { identical(verdict.smallest, corner.abs()) })
       and (every corner in corners { verdict.smallest <= corner.abs() })
-      and corners[verdict.nearest].abs() <= verdict.smallest + resolution
-      and every at in 0..verdict.nearest { corners[at].abs() > verdict.smallest + resolution }
+      and corners[verdict.named_corner].abs() <= verdict.smallest + resolution
+      and every at in 0..verdict.named_corner { corners[at].abs() > verdict.smallest + resolution }
   }
 
   // A cell that's called clear has every corner well to one side of 0, and none at it.
@@ -63,6 +64,6 @@ pub fn judge(corners: [Determinant], threshold: Threshold, resolution: Resolutio
     return none
   }
 
-  nearest = corners.find_where(corner => ties_with_smallest(corner.abs(), smallest, resolution))
-  Verdict { reason, nearest: nearest else panic("the smallest ties with itself"), smallest }
+  first_tie = corners.find_where(corner => ties_with_smallest(corner.abs(), smallest, resolution))
+  Verdict { reason, named_corner: first_tie else panic("the smallest ties with itself"), smallest }
 }

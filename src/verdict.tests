@@ -2,12 +2,12 @@ test "a magnitude that only equals the threshold doesn't mark a cell" {
   expect judge([2.0, 1.0], 1.0, 0.0) is none
   expect judge([-2.0, -1.0], 1.0, 0.0) is none
   expect judge([-3.0, -0.5], 1.0, 0.0)
-    == Verdict { reason: :below_threshold, nearest: 1, smallest: 0.5 }
+    == Verdict { reason: :below_threshold, named_corner: 1, smallest: 0.5 }
 }
 
-test "a change of sign marks a cell, and the first of the nearest corners is named" {
+test "a change of sign marks a cell, and the first of the corners that tie is named" {
   expect judge([3.0, -2.0, 2.0], 1.0, 0.0)
-    == Verdict { reason: :changes_sign, nearest: 1, smallest: 2.0 }
+    == Verdict { reason: :changes_sign, named_corner: 1, smallest: 2.0 }
 }
 
 test "a change of sign is seen even if the determinants' product would round to 0" {
@@ -30,5 +30,5 @@ test "a magnitude within the resolution of the threshold doesn't mark a cell, un
 
 test "a corner within the resolution of the smallest ties with it, and ties don't chain" {
   expect judge([3.0, -2.5, 2.0], 1.0, 0.5)
-    == Verdict { reason: :changes_sign, nearest: 1, smallest: 2.0 }
+    == Verdict { reason: :changes_sign, named_corner: 1, smallest: 2.0 }
 }
