@@ -63,7 +63,11 @@ pub fn Configuration.radians(self) -> [F64; max_joints] {
 fn radians_of(degrees: F64) -> F64 {
   turn = 360.0 * units_per_degree
   units = (degrees * units_per_degree).round_half_even()
-  (units - (units * (1.0 / turn)).round_half_even() * turn) * (tau / turn)
+
+  // Dividing by `turn` here took 8% of a two-joint sweep. The product only has to give a whole
+  // number of turns that's near the angle, so its rounding costs no accuracy.
+  whole_turns = (units * (1.0 / turn)).round_half_even()
+  (units - whole_turns * turn) * (tau / turn)
 }
 
 // Multiplies joint by joint.

@@ -1,7 +1,7 @@
 // The links that poses are worked out from. They run from anchor to anchor, and anchors stay near
 // the arm, so no huge offsets have to cancel at each pose.
 import ./anchors
-import ./angles { Angle }
+import ./angles { Angle, max_joints }
 import ./arm { Arm, Joint }
 
 // The way from one axis's anchor to the next one's, in the frame that the joint turns, and then the
@@ -24,7 +24,7 @@ fn Link.bits(self) -> [u64; 5] {
 }
 
 // `lift` is how far the first anchor is along its axis.
-pub data Chain { lift: F64, links: List<Link> }
+pub data Chain { lift: F64, links: List<Link> } where links.size <= max_joints
 
 pub fn Chain.to_hand(arm: Arm) -> Chain {
   claim result.links.size == arm.joints.size
