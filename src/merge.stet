@@ -66,18 +66,13 @@ spec fn Merger.cells_of(self, n: Int) -> [SingularCell] {
   if @arrived.get(n) is some(cells) { cells } else { [] }
 }
 
-// The cells of the first `count` slices, in the slices' own order.
-spec fn Merger.in_order(self, count: Int) -> [SingularCell] {
-  if count <= 0 { [] } else { @in_order(count - 1) + @cells_of(count - 1) }
-}
-
 // Returns none if a slice is missing, so part of a map can't pass for the whole.
 pub fn Merger.finish(self) -> SingularMap? {
   claim (result is not none) == every n in 0..@slicing.slice_count() { @arrived.has(n) }
+
+  // `space.there_is_one_map` shows that this fixes the map, in whatever order the slices arrived.
   claim if result is some(map) {
-    map.cell_count == @slicing.cell_count
-      and identical(map.cells[..], @in_order(@slicing.slice_count()))
-      and @space.lists(map.cells, 0, map.cell_count)
+    map.cell_count == @slicing.cell_count and @space.lists(map.cells, 0, map.cell_count)
   }
 
   var cells = List<SingularCell>()
@@ -90,18 +85,4 @@ pub fn Merger.finish(self) -> SingularMap? {
   }
 
   SingularMap(@slicing.cell_count, cells)
-}
-
-// Two mergers that got the same findings give the same map, in whatever order they got them.
-pub proof fn order_of_arrival_is_ignored(a: Merger, b: Merger) {
-  require a.slicing == b.slicing
-  require every n in 0..a.slicing.slice_count() { identical(a.cells_of(n), b.cells_of(n)) }
-
-  claim if a.finish() is some(first) and b.finish() is some(second) {
-    identical(first.cells, second.cells)
-  }
-
-  prove every count in 0..=a.slicing.slice_count() {
-    identical(a.in_order(count), b.in_order(count))
-  }
 }

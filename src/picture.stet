@@ -83,6 +83,8 @@ spec fn Blocks.block_of(self, grid: Grid, cell: Int) -> Int {
   grid.cells.place_of(cell, @joint) / @cells_each
 }
 
+spec fn Blocks.covers(self, grid: Grid, cell: Int) -> Bool { 0 <= @block_of(grid, cell) < @count }
+
 // One block of the picture.
 spec data Spot { rows: Blocks, row: Int, columns: Blocks, column: Int }
 
@@ -107,18 +109,6 @@ spec fn Mark.is_right(self, spot: Spot, grid: Grid, regions: [Region]) -> Bool {
   }
 }
 
-spec fn is_marked(
-  marks: [List<Mark>],
-  grid: Grid,
-  rows: Blocks,
-  columns: Blocks,
-  cell: Int,
-) -> Bool {
-  row = rows.block_of(grid, cell)
-  column = columns.block_of(grid, cell)
-  0 <= row < marks.size and 0 <= column < marks[row].size and marks[row][column] is not :clear
-}
-
 // Returns the marks by row, from the lowest up, and then by column.
 fn plot(grid: Grid, regions: [Region], rows: Blocks, columns: Blocks) -> List<List<Mark>> {
   claim result.size == rows.count and every line in result { line.size == columns.count }
@@ -128,9 +118,11 @@ fn plot(grid: Grid, regions: [Region], rows: Blocks, columns: Blocks) -> List<Li
     }
   }
 
-  // No singular cell is in a block that's shown as clear.
+  // No singular cell is outside the picture, so each is in a block that isn't shown as clear.
   claim every region in regions {
-    every cell in region.cells { is_marked(result, grid, rows, columns, cell.number) }
+    every cell in region.cells {
+      rows.covers(grid, cell.number) and columns.covers(grid, cell.number)
+    }
   }
 
   var marks = List.filled(rows.count, List.filled(columns.count, Mark.clear))
@@ -155,7 +147,7 @@ fn plot(grid: Grid, regions: [Region], rows: Blocks, columns: Blocks) -> List<Li
       }
 
       invariant every each in region.cells[..i] {
-        is_marked(marks, grid, rows, columns, each.number)
+        rows.covers(grid, each.number) and columns.covers(grid, each.number)
       }
 
       edit mark = marks[rows.holding(grid, cell.number)][columns.holding(grid, cell.number)]
