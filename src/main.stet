@@ -6,72 +6,23 @@ import json
 import ./arm
 import ./kinematics { Kinematics }
 import ./lattice { Count }
-import ./merge { SingularMap }
 import ./options { Misuse, Options, TaskCount }
 import ./picture { View }
+import ./region_rules as rules
 import ./regions { Region }
 import ./report
 import ./space { JointSpace }
 import ./sweep
 
 fn find_regions(space: JointSpace, task_count: TaskCount) -> List<Region> {
-  // The regions have each singular cell within the limits, and no other cell.
-  claim if succeeds {
-    every number: Int {
-      (any region in result { region.has(number) })
-        == (space.grid.cells.has(number) and space.is_singular(number))
-    }
-  }
-
+  claim if succeeds { rules.hold_just_the_singular_cells(result, space) }
+  claim if succeeds { rules.describe_their_cells(result, space) }
+  claim if succeeds { rules.are_joined_by_faces(result, space) }
+  claim if succeeds { regions.are_in_order(result) }
   claim if succeeds {
     every region in result {
-      every cell in region.cells { space.describes(cell) }
-    }
-  }
-
-  claim if succeeds {
-    regions.are_in_order(result) and any map: SingularMap {
-      sweep.is_map_of(map, space)
-        and regions.divide_the_map(result, map)
-        and regions.follow_faces(result, map, space.grid.cells)
-    }
-  }
-
-  // A region's smallest determinant is the arm's at one of its corners, and none has a smaller one.
-  claim if succeeds {
-    every region in result {
-      (any cell in region.cells {
-        any corner: Int {
-          space.grid.is_corner_of(corner, cell.number)
-            and region.smallest == space.determinant(corner).abs()
-        }
-      })
-        and every cell in region.cells {
-          every corner: Int {
-            if space.grid.is_corner_of(corner, cell.number) {
-              region.smallest <= space.determinant(corner).abs()
-            }
-          }
-        }
-    }
-  }
-
-  // The corner that's named ties with the smallest of its cell, and that with the region's. No
-  // earlier cell has a corner that ties, and `describes` says as much of the cell's own corners.
-  claim if succeeds {
-    every region in result {
-      resolution = space.arm.resolution
-      named = region.named_cell(resolution)
-      region.has(named.number)
-        and space.describes(named)
-        and named.smallest <= region.smallest + resolution
-        and every cell in region.cells {
-          every corner: Int {
-            if cell.number < named.number and space.grid.is_corner_of(corner, cell.number) {
-              space.determinant(corner).abs() > region.smallest + resolution
-            }
-          }
-        }
+      rules.has_smallest_determinant(region, space)
+        and rules.names_first_tie(region, region.named_cell(space.arm.resolution), space)
     }
   }
 
