@@ -1,8 +1,8 @@
 import vectors
 import ./angles { Angle, Configuration, Degrees }
+import ./calibration { TiltChoice }
 import ./descriptions { Description, ur5 }
 import ./kinematics { Kinematics }
-import ./model { TiltChoice }
 
 type Span = Int where -3 <= it <= 3
 type Whole = Int where -180 <= it <= 180
@@ -30,8 +30,8 @@ test "tilting parallel axes changes the reach only about as far as it can move t
   var tilted = copy joints, total_tilt = 0.0
   for at, link in drawn[..drawn.size - 1] {
     if nominal_twists[link.twist] % 180 != 0 { continue }
-    tilt = model.slight_tilts[link.tilt else continue]
-    model.tilt(edit tilted, at, tilt, link.toward)
+    tilt = calibration.slight_tilts[link.tilt else continue]
+    calibration.tilt(edit tilted, at, tilt, link.toward)
     total_tilt += F64(tilt).abs().to_radians()
   }
 
@@ -58,7 +58,7 @@ test "a degree's tilt changes a real arm's reach by under 1%" {
   (description, at) = each((ur5, 1), (ur5, 2), (scara, 0), (scara, 1))
   nominal = description.arm()
   var joints = copy nominal.joints
-  model.tilt(edit joints, at, 1, each(0, 45, 90, -90, 200))
+  calibration.tilt(edit joints, at, 1, each(0, 45, 90, -90, 200))
   for motion in Motion.all {
     expect (measure(Arm { joints }, motion) / measure(nominal, motion)).is_near(1.0, 0.01)
   }
@@ -66,7 +66,7 @@ test "a degree's tilt changes a real arm's reach by under 1%" {
 
 test "an offset along the first axis is left out even if the next axis is tilted" {
   var joints = scara.arm().joints
-  model.tilt(edit joints, 0, 0.1, 90)
+  calibration.tilt(edit joints, 0, 0.1, 90)
   var lowered = copy joints
   lowered[0].offset = 0.0
   for motion in Motion.all {
