@@ -1,8 +1,9 @@
 import ./angles { Angle }
 import ./arm { Joint }
 import ./descriptions { ur5 }
+import ./samples { Span }
 
-type Whole = Int where -360 <= it <= 360
+type Rotation = Int where -360 <= it <= 360
 
 fn joint(length: F64, twist: Angle = 0) -> Joint { Joint { length, twist, min: -180, max: 180 } }
 fn pose_of(degrees: [Int]) -> Configuration { Configuration.of(degrees, angle => F64(angle)) }
@@ -13,17 +14,20 @@ fn determinant_of(joints: List<Joint>, degrees: [Int]) -> F64 {
   Kinematics(Arm { joints }, :moving).determinant(pose_of(degrees))
 }
 
-test "a planar pair has the textbook's determinant" (a: Whole, b: Whole) {
+test "a planar pair has the textbook's determinant" (a: Rotation, b: Rotation) {
   expect determinant_of([joint(0.4), joint(0.3)], [a, b]).is_near(0.4 * 0.3 * sin(b), 1e-12)
 }
 
-test "an elbow arm has the textbook's determinant" (a: Whole, b: Whole, c: Whole) {
+test "an elbow arm has the textbook's determinant" (a: Rotation, b: Rotation, c: Rotation) {
   expected = -2.0 * 3.0 * sin(c) * (2.0 * cos(b) + 3.0 * cos(b + c))
   found = determinant_of([joint(0.0, 90), joint(2.0), joint(3.0)], [a, b, c])
   expect found.is_near(expected, 1e-12)
 }
 
-test "a pan-and-tilt head is singular where it points along its first axis" (a: Whole, b: Whole) {
+test "a pan-and-tilt head is singular where it points along its first axis" (
+  a: Rotation,
+  b: Rotation,
+) {
   expect determinant_of([joint(0.0, 90), joint(2.0)], [a, b]).is_near(4.0 * cos(b).abs(), 1e-12)
 }
 
@@ -36,8 +40,7 @@ test "three planar links are singular only in a straight line" {
 }
 
 // A joint of a generated arm, with the angle that it's at.
-type Span = Int where -3 <= it <= 3
-data Posed { length: Span, offset: Span, twist: Whole, angle_offset: Whole, angle: Whole }
+data Posed { length: Span, offset: Span, twist: Rotation, angle_offset: Rotation, angle: Rotation }
 type PosedArm = List<Posed> where 2 <= it.size <= 8
 
 fn arm_of(posed: PosedArm) -> Arm {
@@ -97,8 +100,8 @@ test "with spare joints, the determinant's square is that of J times its transpo
 }
 
 // A link between two parallel axes can slide along them, and the hand stays where it is.
-type Quarters = Int where -4 <= it <= 4
-data Sliding { length: Span, offset: Span, twist: Quarters, slide: Span, angle: Whole }
+type QuarterTurns = Int where -4 <= it <= 4
+data Sliding { length: Span, offset: Span, twist: QuarterTurns, slide: Span, angle: Rotation }
 type SlidingArm = List<Sliding> where 2 <= it.size <= 8
 
 test "descriptions that have the same determinants have the same scale" (
@@ -129,13 +132,13 @@ fn with_turning(joints: List<Joint>, degrees: [Int]) -> F64 {
   Kinematics(Arm { joints }, :moving_and_turning).determinant(pose_of(degrees))
 }
 
-test "with turning, three planar links have the textbook's determinant" (at: [Whole; 3]) {
+test "with turning, three planar links have the textbook's determinant" (at: [Rotation; 3]) {
   found = with_turning([joint(0.4), joint(0.3), joint(0.1)], at.map(angle => Int(angle)))
   expect found.is_near(0.4 * 0.3 * sin(at[1]), 1e-12)
 }
 
 // Its factors are 0 at a straight elbow, at a straight wrist, and with the wrist over the shoulder.
-test "with turning, a UR5 has the textbook's determinant" (at: [Whole; 6]) {
+test "with turning, a UR5 has the textbook's determinant" (at: [Rotation; 6]) {
   (upper, fore, wrist) = (-0.425, -0.39225, 0.09465)
   radius = upper * cos(at[1]) + fore * cos(at[1] + at[2]) + wrist * sin(at[1] + at[2] + at[3])
   expected = upper * fore * sin(at[2]) * sin(at[4]) * radius
@@ -184,7 +187,7 @@ test "with turning, the determinant is that of the Jacobian at the hand" (drawn:
 test "with turning, the tool and the two end angles don't change even the rounding" (
   drawn: [Posed; 8],
   tool: Posed,
-  first_angle: Whole,
+  first_angle: Rotation,
 ) {
   posed = turnable(drawn, each(0, 1, 2), each(false, true))
   var changed = copy posed

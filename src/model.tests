@@ -8,7 +8,7 @@ import ./resolution { Threshold, determinant_scale }
 import ./space { JointSpace, SingularCell }
 
 type Length = Int where 0 <= it <= 3
-type Quarters = Int where -1 <= it <= 2
+type RightAngles = Int where -1 <= it <= 2
 type Start = Int where -200 <= it <= 100
 type Width = Int where 1 <= it <= 240
 type WideStep = Int where 50 <= it <= 130
@@ -16,7 +16,7 @@ type Tenths = Int where 0 <= it <= 10
 
 pub data SmallJoint {
   length: Length,
-  twist: Quarters,
+  twist: RightAngles,
   min: Start,
   width: Width,
   step: WideStep,

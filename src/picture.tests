@@ -1,13 +1,11 @@
-import ./angles { Angle }
-import ./arm { Arm, Joint }
 import ./grid { Step }
 import ./model
 import ./regions
+import ./samples { arm_spanning, one_degree_grid }
 
 // The picture of these singular cells, in a grid of one-degree cells.
 fn picture_of(counts: [Int], numbers: [Int], view: View, listed_count: Size? = none) -> Text {
-  arm = Arm { joints: counts.map(count => Joint { length: 1.0, min: 0, max: Angle(count) }) }
-  grid = Grid.of(arm, counts.map(_ => Step(1))) else panic("it's small")
+  grid = one_degree_grid(arm_spanning(counts)) else panic("it's small")
   picture_in(grid, numbers, view, listed_count)
 }
 
@@ -63,12 +61,12 @@ test "a row of several cells is labeled with the angle at which its first one st
   expect lines[2].starts_with("101 +-")
 }
 
-type Side = Int where 1 <= it <= 500
+type LongSide = Int where 1 <= it <= 500
 
 test "one singular cell always shows, near its place in the picture" (
-  wide: Side,
-  high: Side,
-  deep: Side,
+  wide: LongSide,
+  high: LongSide,
+  deep: LongSide,
   pick: Size,
 ) {
   number = pick % (wide * high * deep)
@@ -84,12 +82,11 @@ test "one singular cell always shows, near its place in the picture" (
 
 // This reads the picture as a user has to, in proportion between the labels at its two ends.
 test "a singular cell is drawn over its own angles, to within a character" (
-  range: Side,
-  step: Side,
+  range: LongSide,
+  step: LongSide,
   pick: Size,
 ) {
-  joint = Joint { length: 1.0, min: 0, max: Angle(range) }
-  grid = Grid.of(Arm { joints: [joint, joint] }, [Step(step), Step(range)]) else panic("it's small")
+  grid = Grid.of(arm_spanning([range, range]), [Step(step), Step(range)]) else panic("it's small")
   cell = pick % grid.cells.size()
   picture = picture_in(grid, [cell], first_two)
   row = picture.split('|').get(1) else panic("there's a row")

@@ -3,13 +3,19 @@ import ./angles { Angle, Configuration, Degrees }
 import ./calibration { TiltChoice }
 import ./descriptions { Description, ur5 }
 import ./kinematics { Kinematics }
+import ./samples { Bearing, Span }
 
-type Span = Int where -3 <= it <= 3
-type Whole = Int where -180 <= it <= 180
 type TwistChoice = Int where 0 <= it < 8
 const nominal_twists: [Angle; 8] = [0, 0, 180, -180, 360, 90, -30, 135]
 
-data Calibrated { length: Span, offset: Span, twist: TwistChoice, tilt: TiltChoice?, toward: Whole }
+data Calibrated {
+  length: Span,
+  offset: Span,
+  twist: TwistChoice,
+  tilt: TiltChoice?,
+  toward: Bearing,
+}
+
 type CalibratedArm = List<Calibrated> where 2 <= it.size <= 8
 
 fn hand_of(arm: Arm) -> vectors.Vec3<F64> {

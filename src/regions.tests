@@ -69,10 +69,10 @@ fn model_groups(counts: [Count], numbers: [Int]) -> List<List<Int>> {
   groups.sorted_by(found => -found.size)
 }
 
-type Side = Int where 1 <= it <= 4
-type Sides = List<Side> where 2 <= it.size <= 4
+type ShortSide = Int where 1 <= it <= 4
+type ShortSides = List<ShortSide> where 2 <= it.size <= 4
 
-test "scattered cells are grouped as the model groups them" (sides: Sides, seed: Int) {
+test "scattered cells are grouped as the model groups them" (sides: ShortSides, seed: Int) {
   var rng = random.new(seed), size = 1, numbers = List<Int>()
   for side in sides { size *= side }
   for number in 0..size {

@@ -4,6 +4,7 @@ import ./arm { Joint }
 import ./calibration { TiltChoice }
 import ./grid { Grid, Step }
 import ./kinematics { Kinematics }
+import ./samples { Bearing }
 import ./slices { Slice }
 import ./space { JointSpace, SingularCell }
 import ./survey
@@ -38,16 +39,15 @@ test "with turning, the reach ends at the last joint's axis" {
 }
 
 type Hundredths = Int where -100 <= it <= 100
-type Whole = Int where -180 <= it <= 180
-type Quarters = Int where -2 <= it <= 2
+type TwistMultiple = Int where -2 <= it <= 2
 type Exponent = Int where -9 <= it <= 9
 type Turns = Int where -2700 <= it <= 2700
 
 data DrawnJoint {
   length: Hundredths,
   offset: Hundredths,
-  twist: Quarters,
-  angle: Whole,
+  twist: TwistMultiple,
+  angle: Bearing,
   turns: Turns,       // added to both the joint's angle and its angle_offset
   slide: Exponent?,   // how far the link is moved along its axes, if they're parallel
   tilt: TiltChoice?,  // of parallel axes that aren't among those that are straightened
@@ -155,7 +155,7 @@ fn with_small_cell(drawn: DrawnArm, motion: Motion, unit: F64) -> Arm {
 // The twin is the same arm in another unit, turned about its first joint, so it rounds otherwise.
 test "a threshold marks a cell if it's clearly above the determinant, and not if it's equal" (
   drawn: DrawnArm,
-  turn: Whole,
+  turn: Bearing,
 ) {
   motion = each(Motion.all)
   arm = with_small_cell(drawn, motion, 1.0)

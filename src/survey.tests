@@ -1,9 +1,7 @@
 import tasks
-import ./angles { Angle }
-import ./arm { Arm, Joint }
-import ./grid { Grid, Step }
 import ./kinematics { Kinematics }
 import ./model { SmallArm }
+import ./samples { arm_spanning, one_degree_grid }
 import ./verdict { Reason }
 
 fn check_slice(small: SmallArm, expected: [SingularCell], slice: Slice) {
@@ -62,21 +60,20 @@ fn corners_kept(small: SmallArm, piece: Slice) -> Int {
 
 type CountChoice = Int where 0 <= it < 6
 type GridShape = List<CountChoice> where 2 <= it.size <= 8
-type Few = Int where 0 <= it <= 6
+type FewCells = Int where 0 <= it <= 6
 const cell_counts = [1, 1, 2, 3, 1000, 300_000]
 
 // The slice runs across the start of a row, a layer or a larger part of the grid.
 test "a few cells take little memory, wherever they are in any grid" (
   shape: GridShape,
   part: Size,
-  before: Few,
-  after: Few,
+  before: FewCells,
+  after: FewCells,
 ) {
-  joints =
-    shape.map(choice => Joint { length: 1.0, twist: 90, min: 0, max: Angle(cell_counts[choice]) })
-  grid = Grid.of(Arm { joints }, joints.map(_ => Step(1))) else return
-  space = JointSpace { arm: Kinematics(Arm { joints }, :moving), grid, threshold: 1e9 }
-  stride = grid.cells.strides[each(0..joints.size)]
+  robot = arm_spanning(shape.map(choice => cell_counts[choice]), twist: 90)
+  grid = one_degree_grid(robot) else return
+  space = JointSpace { arm: Kinematics(robot, :moving), grid, threshold: 1e9 }
+  stride = grid.cells.strides[each(0..shape.size)]
   middle = (part + 1) % (grid.cells.size() / stride) * stride
   slice = Slice { start: max(middle - before, 0), end: min(middle + after + 1, grid.cells.size()) }
   found = tasks.isolated(limits: tasks.Limits { memory: 1 << 20 }, () => survey(space, slice).cells)

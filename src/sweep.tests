@@ -1,16 +1,18 @@
-import ./angles { Angle }
-import ./arm { Arm, Joint }
-import ./grid { Grid, Step }
 import ./kinematics { Kinematics }
 import ./model { SmallArm }
+import ./samples { arm_spanning, one_degree_grid }
 
 fn sweep(small: SmallArm, task_count: Count, cells_per_slice: Count) -> SingularMap {
   run(small.space(), Settings { task_count, cells_per_slice })
 }
 
-type Few = Int where 1 <= it <= 20
+type SmallCount = Int where 1 <= it <= 20
 
-test "any number of tasks gives the model's map" (drawn: SmallArm, task_count: Few, size: Few) {
+test "any number of tasks gives the model's map" (
+  drawn: SmallArm,
+  task_count: SmallCount,
+  size: SmallCount,
+) {
   small = each(drawn.released(), drawn)
   expect sweep(small, task_count, size).cells == small.singular_cells()
 }
@@ -58,10 +60,10 @@ type ManyCells = Int where 10 <= it <= 1_000_000
 
 test "a sweep of any size runs in little memory until it's canceled" (
   cell_counts: [ManyCells; 3],
-  task_count: Few,
+  task_count: SmallCount,
 ) {
-  robot = Arm { joints: cell_counts.map(count => Joint { length: 1.0, min: 0, max: Angle(count) }) }
-  grid = Grid.of(robot, cell_counts.map(_ => Step(1))) else panic("they can be counted")
+  robot = arm_spanning(cell_counts.map(count => Int(count)))
+  grid = one_degree_grid(robot) else panic("they can be counted")
   space = JointSpace { arm: Kinematics(robot, :moving), grid, threshold: 1.0 }
   expect tasks.isolated(limits: tasks.Limits { memory: 16 << 20 }, () => {
     tasks.cancel_when(
