@@ -30,16 +30,9 @@ None.
 11. Apart from what singular cells take, a sweep's memory stays small, whatever the steps.
 
 ## Other rules
-- The hand has three directions, or two if the arm is planar. With `--orientation` it has six, or
-  three. An arm is planar only if all its axes are exactly parallel, so a twist of 0.01 ends that.
+- An arm is planar only if all its axes are exactly parallel, so a twist of 0.01 ends that.
 - With as many joints as directions, the determinant is the ordinary one. With any other number, it's
   the product of the Jacobian's singular values. It's per radian, though angles are given in degrees.
-- A coarse step brings no warning. So a cell that two singular surfaces cross can be called clear, as
-  an elbow's cell from -30 to 210 degrees is.
-- Cells start at a joint's lower limit, and the last is cut short at its upper one.
-- Angles and steps have at most 6 decimal places, and are within a million degrees of 0. Distances
-  are within 1e9 of 0. Anything else is refused, never rounded.
-- A joint's `min` has to be below its `max`, and a name that the description doesn't have is refused.
 - The reach, and so the default threshold, is the same for any description of one arm. An arm with no
   reach has no default threshold. The reach adds up the arm's runs of parallel axes:
   - Each run counts as one straight link, with its lengths added up and its net offset. Between tilted
@@ -59,7 +52,4 @@ None.
 - A grid whose corners can't be counted in 63 bits is refused, and so is a `--min-cells` that doesn't
   fit in them. Any other grid is swept, however long that takes, and its size is printed first.
 - Cells, and regions of one size, are in grid order, in which joint 1 changes fastest.
-- A cell that both changes sign and is below the threshold is listed as below the threshold.
-- The picture has at most 64 by 24 blocks. A row's label is the angle at which it starts. Across, the
-  picture is to scale, to within a character.
-- The `Left out` line comes straight after the `Found` line.
+- The picture has at most 64 by 24 blocks. Across, it's to scale, to within a character.
